@@ -1,0 +1,19 @@
+# Notes
+
+## Open questions about the spec
+SPEC.md is a short brief. These are the choices that its owner might make differently.
+
+- **What may be assumed of the connection?** That it delivers messages once and in order, or breaks, as TCP does. If messages could be repeated or overtaken, no number would ever be safe to reuse.
+- **What if the peer never confirms an abandoned call?** Its number stays held for as long as the connection lasts. A peer that hangs can use up every number, and then new calls are refused. Giving up on it is left to the user.
+- **What confirms that a call is finished?** Any last reply: an answer, a failure, or word that the work has stopped. The peer's program sends it, and not the package, since only the program knows when its work has stopped.
+- **Who wins a tie between a reply and a deadline?** The deadline. A reply that's received at or after it is too late, even if nothing had timed the call out yet.
+
+## Rules that must always hold
+1. Every call that I make ends exactly once, as answered, failed, canceled, timed out or disconnected.
+2. A number is never reused while a reply to its earlier call could still arrive, so I never get another call's answer.
+3. Progress never keeps my call waiting past its hard deadline.
+4. My call never times out early.
+5. A call is refused only if every number is in use or the connection is gone, so numbers don't leak.
+6. Canceling or answering something that's already over never touches the newer call that has its number.
+
+## Other rules

@@ -1,0 +1,2 @@
+# calls
+Matches replies to calls in both directions over one connection.

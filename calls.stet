@@ -1,0 +1,3 @@
+// Matches replies to calls in both directions over one connection.
+
+pub module
