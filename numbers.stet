@@ -1,0 +1,66 @@
+// Keeps track of which numbers in a range are free to give to a call.
+
+// Identifies a call on the connection.
+pub type Number = u32
+
+// The numbers from first to last, including both.
+pub data NumberRange { first: Number, last: Number } where first <= last
+
+pub fn NumberRange.has(self, number: Number) -> Bool { @first <= number <= @last }
+
+// A number that was released is preferred to one that has never been used, so a pool's memory
+// depends on how many were taken at once, and not on the size of its range.
+pub type Pool { pub readonly range: NumberRange, first_unused: Int, released: List<Number> }
+  claim @range.first <= @first_unused <= Int(@range.last) + 1
+  claim every number in @released { @range.first <= number < @first_unused }
+  claim every i in 0..@released.size {
+    every j in 0..i { @released[i] != @released[j] }
+  }
+
+pub fn Pool.new(range: NumberRange) -> Pool {
+  claim result.range == range
+  claim every number: Number { not result.is_taken(number) }
+
+  Pool { range, first_unused: range.first, released: [] }
+}
+
+pub spec fn Pool.is_taken(self, number: Number) -> Bool {
+  @range.first <= number < @first_unused and not @released.has(number)
+}
+
+pub fn Pool.is_exhausted(self) -> Bool {
+  claim result == every number: Number {
+    if @range.has(number) { @is_taken(number) }
+  }
+
+  @released.is_empty() and @first_unused > @range.last
+}
+
+// Takes a free number, or returns none if there isn't one.
+pub fn Pool.acquire(edit self) -> Number? {
+  claim (result is none) == (old self).is_exhausted()
+  claim if result is some(number) { @range.has(number) and not (old self).is_taken(number) }
+  claim if result is none { identical(self, old self) }
+  claim every number: Number {
+    @is_taken(number) == (number == result or (old self).is_taken(number))
+  }
+
+  claim @range == old @range
+
+  if @released.pop() is some(number) { return number }
+  if @first_unused > @range.last { return none }
+  @first_unused += 1
+  u32(@first_unused - 1)
+}
+
+pub fn Pool.release(edit self, number: Number) {
+  proved require @is_taken(number)
+
+  claim every other: Number {
+    @is_taken(other) == (other != number and (old self).is_taken(other))
+  }
+
+  claim @range == old @range
+
+  @released.push(number)
+}
