@@ -1,2 +1,2 @@
-# calls
+# awaiting
 Matches replies to calls in both directions over one connection.

@@ -1,3 +1,0 @@
-// Matches replies to calls in both directions over one connection.
-
-pub module

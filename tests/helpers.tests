@@ -1,0 +1,26 @@
+import awaiting { Endpoint, Event, Message, Number, NumberRange }
+
+// The four payloads have different types, so that a mix-up doesn't compile.
+pub type Problem = busy | unknown
+pub type TestEndpoint = Endpoint<Text, Int, u8, Problem>
+pub type TestMessage = Message<Text, Int, u8, Problem>
+pub type TestEvent = Event<Text, Int, u8, Problem>
+
+// Returns an endpoint whose numbers are 1 to last.
+pub fn endpoint_with(last: Number) -> TestEndpoint {
+  require last >= 1
+
+  TestEndpoint.new(NumberRange { first: 1, last })
+}
+
+pub fn messages_of(edit endpoint: TestEndpoint) -> List<TestMessage> {
+  var messages = List<TestMessage>()
+  while endpoint.next_message() is some(message) { messages.push(message) }
+  messages
+}
+
+pub fn events_of(edit endpoint: TestEndpoint) -> List<TestEvent> {
+  var events = List<TestEvent>()
+  while endpoint.next_event() is some(event) { events.push(event) }
+  events
+}
