@@ -17,3 +17,4 @@ SPEC.md is a short brief. These are the choices that its owner might make differ
 6. Canceling or answering something that's already over never touches the newer call that has its number.
 
 ## Other rules
+- A call that's refused has no outcome, and sends nothing. It isn't queued.

@@ -5,14 +5,17 @@
 
 pub module
 
+import ./incoming { Incoming }
 import ./numbers
 import ./outgoing { Outgoing }
 
 pub type Number = numbers.Number
 pub type NumberRange = numbers.NumberRange
 pub type Call = outgoing.Call
+pub type Job = incoming.Job
 
-// What two endpoints send each other. A request gets exactly one last reply.
+// What two endpoints send each other. Each end numbers its own calls, so the same number can be in
+// use in both directions. A request gets exactly one last reply.
 pub type Message<Request, Answer, Progress, Failure> =
   | request(Number, Request)
   | answer(Number, Answer)
@@ -22,7 +25,10 @@ pub type Message<Request, Answer, Progress, Failure> =
 pub type Outcome<Answer, Failure> = answered(Answer) | failed(Failure)
 
 // What an endpoint tells its user.
-pub type Event<Request, Answer, Progress, Failure> = ended(Call, Outcome<Answer, Failure>)
+pub type Event<Request, Answer, Progress, Failure> =
+  | ended(Call, Outcome<Answer, Failure>)
+  // The peer has made a call. Finish it with `answer` or `reject`.
+  | requested(Job, Request)
 
 // Why a call wasn't made. It has no outcome, and nothing was sent.
 pub type Refusal = no_free_number
@@ -36,25 +42,36 @@ Refusal is Shown {
 }
 
 // A message that no peer would send if it kept to the protocol.
-pub type Violation = unexpected_reply(Number)
+pub type Violation = unexpected_reply(Number) | number_in_use(Number) | out_of_range(Number)
 
 Violation is Shown {
   fn text(self) -> Text {
     match self {
       :unexpected_reply(number) => "the peer replied to number {number}, which no call holds"
+      :number_in_use(number) => "the peer reused number {number} before its call was finished"
+      :out_of_range(number) => "the peer made a call with number {number}, which is out of range"
     }
   }
 }
 
 // One end of a connection. It's unique, since a copy would give out the same numbers again.
 pub unique type Endpoint<Request: Owned, Answer: Owned, Progress: Owned, Failure: Owned> {
+  range: NumberRange,
   outgoing: Outgoing,
+  incoming: Incoming,
   outbox: Deque<Message<Request, Answer, Progress, Failure>>,
   events: Deque<Event<Request, Answer, Progress, Failure>>,
 }
 
+// Both ends have to use the same range. Its size is the most calls that each can have open at once.
 pub fn Endpoint.new(range: NumberRange) -> Endpoint<Request, Answer, Progress, Failure> {
-  Endpoint { outgoing: Outgoing(range), outbox: Deque(), events: Deque() }
+  Endpoint {
+    range,
+    outgoing: Outgoing(range),
+    incoming: Incoming(),
+    outbox: Deque(),
+    events: Deque(),
+  }
 }
 
 // Returns the next message to send. Send them all, in this order.
@@ -80,14 +97,35 @@ pub fn Endpoint.call(edit self, take request: Request) -> Call fails Refusal {
   call
 }
 
+// Finishes a job with an answer. Returns false, and sends nothing, if the job is already over.
+pub fn Endpoint.answer(edit self, job: Job, take answer: Answer) -> ignorable Bool {
+  if not @incoming.finish(job) { return false }
+  @outbox.push_back(:answer(job.number, answer))
+  true
+}
+
+// Finishes a job with a failure. Returns false, and sends nothing, if the job is already over.
+pub fn Endpoint.reject(edit self, job: Job, take failure: Failure) -> ignorable Bool {
+  if not @incoming.finish(job) { return false }
+  @outbox.push_back(:failure(job.number, failure))
+  true
+}
+
 // Takes in a message from the peer.
 pub fn Endpoint.receive(edit self, take message: Message<Request, Answer, Progress, Failure>)
     fails Violation {
   match take message {
-    :request(_, _) => {}
+    :request(number, request) => @receive_request(number, request)
     :answer(number, answer) => @receive_last_reply(number, :answered(answer))
     :failure(number, failure) => @receive_last_reply(number, :failed(failure))
   }
+}
+
+fn Endpoint.receive_request(edit self, number: Number, take request: Request) fails Violation {
+  // The range is what limits the number of jobs that a peer can make this end keep.
+  if not @range.has(number) { fail :out_of_range(number) }
+  job = @incoming.start(number) else fail :number_in_use(number)
+  @events.push_back(:requested(job, request))
 }
 
 fn Endpoint.receive_last_reply(edit self, number: Number, take outcome: Outcome<Answer, Failure>)

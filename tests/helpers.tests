@@ -1,4 +1,4 @@
-import awaiting { Endpoint, Event, Message, Number, NumberRange }
+import awaiting { Endpoint, Event, Job, Message, Number, NumberRange }
 
 // The four payloads have different types, so that a mix-up doesn't compile.
 pub type Problem = busy | unknown
@@ -23,4 +23,12 @@ pub fn events_of(edit endpoint: TestEndpoint) -> List<TestEvent> {
   var events = List<TestEvent>()
   while endpoint.next_event() is some(event) { events.push(event) }
   events
+}
+
+// Has the peer make a call, and returns its job.
+pub fn job_from_peer(edit endpoint: TestEndpoint, number: Number) -> Job {
+  endpoint.receive(:request(number, "work"))
+  [:requested(job, request)] = events_of(edit endpoint) else panic("expected just the request")
+  expect job.number == number and request == "work"
+  job
 }
