@@ -18,3 +18,4 @@ SPEC.md is a short brief. These are the choices that its owner might make differ
 
 ## Other rules
 - A call that's refused has no outcome, and sends nothing. It isn't queued.
+- A cancel for a number with no job is ignored, and so is a second cancel for the same job.

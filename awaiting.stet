@@ -18,17 +18,24 @@ pub type Job = incoming.Job
 // use in both directions. A request gets exactly one last reply.
 pub type Message<Request, Answer, Progress, Failure> =
   | request(Number, Request)
+  // The caller no longer wants an answer. This has no reply of its own.
+  | cancel(Number)
+  // These are the last replies. After one, the caller may use the number again.
   | answer(Number, Answer)
   | failure(Number, Failure)
+  | stopped(Number)
 
 // How a call ended.
-pub type Outcome<Answer, Failure> = answered(Answer) | failed(Failure)
+pub type Outcome<Answer, Failure> = answered(Answer) | failed(Failure) | canceled
 
 // What an endpoint tells its user.
 pub type Event<Request, Answer, Progress, Failure> =
   | ended(Call, Outcome<Answer, Failure>)
-  // The peer has made a call. Finish it with `answer` or `reject`.
+  // The peer has made a call. Finish it with `answer`, `reject` or `stop`.
   | requested(Job, Request)
+  // The peer no longer wants a job. It still has to be finished, or the peer never gets its number
+  // back, so call `stop` once the work has stopped, or let the work run to its end.
+  | unwanted(Job)
 
 // Why a call wasn't made. It has no outcome, and nothing was sent.
 pub type Refusal = no_free_number
@@ -97,6 +104,20 @@ pub fn Endpoint.call(edit self, take request: Request) -> Call fails Refusal {
   call
 }
 
+// Ends a call as canceled, and asks the peer to stop. Its number is held back until the peer's last
+// reply arrives. Returns false, and does nothing, if the call has already ended.
+pub fn Endpoint.cancel(edit self, call: Call) -> ignorable Bool { @abandon(call, :canceled) }
+
+fn Endpoint.abandon(edit self, call: Call, take outcome: Outcome<Answer, Failure>) -> Bool {
+  if not @outgoing.abandon(call) { return false }
+  @outbox.push_back(:cancel(call.number))
+  @events.push_back(:ended(call, outcome))
+  true
+}
+
+// Whether a job is unfinished, and the peer hasn't canceled it.
+pub fn Endpoint.is_wanted(self, job: Job) -> Bool { @incoming.is_wanted(job) }
+
 // Finishes a job with an answer. Returns false, and sends nothing, if the job is already over.
 pub fn Endpoint.answer(edit self, job: Job, take answer: Answer) -> ignorable Bool {
   if not @incoming.finish(job) { return false }
@@ -111,13 +132,23 @@ pub fn Endpoint.reject(edit self, job: Job, take failure: Failure) -> ignorable 
   true
 }
 
+// Finishes a job with no result, which confirms a cancellation. If the peer was still waiting, its
+// call ends as canceled. Returns false, and sends nothing, if the job is already over.
+pub fn Endpoint.stop(edit self, job: Job) -> ignorable Bool {
+  if not @incoming.finish(job) { return false }
+  @outbox.push_back(:stopped(job.number))
+  true
+}
+
 // Takes in a message from the peer.
 pub fn Endpoint.receive(edit self, take message: Message<Request, Answer, Progress, Failure>)
     fails Violation {
   match take message {
     :request(number, request) => @receive_request(number, request)
+    :cancel(number) => @receive_cancel(number)
     :answer(number, answer) => @receive_last_reply(number, :answered(answer))
     :failure(number, failure) => @receive_last_reply(number, :failed(failure))
+    :stopped(number) => @receive_last_reply(number, :canceled)
   }
 }
 
@@ -128,8 +159,14 @@ fn Endpoint.receive_request(edit self, number: Number, take request: Request) fa
   @events.push_back(:requested(job, request))
 }
 
+// A cancel that finds no job has crossed the job's last reply, which will serve as its
+// confirmation. To confirm it again would end the peer's next call with that number.
+fn Endpoint.receive_cancel(edit self, number: Number) {
+  if @incoming.cancel(number) is some(job) { @events.push_back(:unwanted(job)) }
+}
+
 fn Endpoint.receive_last_reply(edit self, number: Number, take outcome: Outcome<Answer, Failure>)
     fails Violation {
-  call = @outgoing.finish(number) else fail :unexpected_reply(number)
-  @events.push_back(:ended(call, outcome))
+  if not @outgoing.holds(number) { fail :unexpected_reply(number) }
+  if @outgoing.finish(number) is some(call) { @events.push_back(:ended(call, outcome)) }
 }

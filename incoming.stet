@@ -8,23 +8,38 @@ pub type Job { pub readonly serial: Size, pub readonly number: Number }
 
 pub Job is Equal
 
-pub type Incoming { open: Map<Number, Job>, next_serial: Size }
-  claim every number, job in @open { job.number == number and job.serial < @next_serial }
+type OpenJob { job: Job, is_canceled: Bool }
+
+pub type Incoming { open: Map<Number, OpenJob>, next_serial: Size }
+  claim every number, open in @open { open.job.number == number and open.job.serial < @next_serial }
 
 pub fn Incoming.new() -> Incoming { Incoming { open: Map(), next_serial: 0 } }
 
 // Whether the peer is still owed a last reply with this number.
 pub fn Incoming.owes(self, number: Number) -> Bool { @open.has(number) }
 
-pub fn Incoming.is_open(self, job: Job) -> Bool { @open.get(job.number) == job }
+pub fn Incoming.is_open(self, job: Job) -> Bool { @open.get(job.number)?.job == job }
+
+pub fn Incoming.is_wanted(self, job: Job) -> Bool {
+  @open.get(job.number) == OpenJob { job, is_canceled: false }
+}
 
 // Opens a job, or returns none if one with that number is open already.
 pub fn Incoming.start(edit self, number: Number) -> Job? {
   if @owes(number) { return none }
   job = Job { serial: @next_serial, number }
   @next_serial += 1
-  @open[number] = job
+  @open[number] = OpenJob { job, is_canceled: false }
   job
+}
+
+// Marks the job that has this number as canceled, and returns it. Returns none if there's no such
+// job, or it was canceled already.
+pub fn Incoming.cancel(edit self, number: Number) -> Job? {
+  edit open = try @open.get(number)
+  if open.is_canceled { return none }
+  open.is_canceled = true
+  open.job
 }
 
 // Closes a job, or returns false if it was closed already.

@@ -7,9 +7,14 @@ pub type Call { pub readonly serial: Size, pub readonly number: Number }
 
 pub Call is Equal
 
-pub type Outgoing { pool: Pool, held: Map<Number, Call>, pub readonly next_serial: Size }
+// An abandoned call has ended for its caller, but the peer may still reply to it.
+type Holder = waiting(Call) | abandoned
+
+pub type Outgoing { pool: Pool, held: Map<Number, Holder>, pub readonly next_serial: Size }
   claim every number: Number { @held.has(number) == @pool.is_taken(number) }
-  claim every number, call in @held { call.number == number and call.serial < @next_serial }
+  claim every number, holder in @held {
+    if holder is :waiting(call) { call.number == number and call.serial < @next_serial }
+  }
 
 pub fn Outgoing.new(range: NumberRange) -> Outgoing {
   Outgoing { pool: Pool(range), held: Map(), next_serial: 0 }
@@ -18,7 +23,12 @@ pub fn Outgoing.new(range: NumberRange) -> Outgoing {
 // Whether a reply with this number could still arrive.
 pub fn Outgoing.holds(self, number: Number) -> Bool { @held.has(number) }
 
-pub fn Outgoing.is_waiting(self, call: Call) -> Bool { @held.get(call.number) == call }
+// Returns the call that has this number, unless that call has ended.
+pub fn Outgoing.waiting_call(self, number: Number) -> Call? {
+  if @held.get(number) is some(:waiting(call)) { call } else { none }
+}
+
+pub fn Outgoing.is_waiting(self, call: Call) -> Bool { @waiting_call(call.number) == call }
 
 pub fn Outgoing.is_full(self) -> Bool { @pool.is_exhausted() }
 
@@ -26,13 +36,24 @@ pub fn Outgoing.is_full(self) -> Bool { @pool.is_exhausted() }
 pub fn Outgoing.start(edit self) -> Call? {
   call = Call { serial: @next_serial, number: try @pool.acquire() }
   @next_serial += 1
-  @held[call.number] = call
+  @held[call.number] = :waiting(call)
   call
 }
 
-// Frees a number whose last reply has arrived, and returns the call that was waiting for it.
+// Ends a call, but holds its number back. Returns false if the call had already ended.
+pub fn Outgoing.abandon(edit self, call: Call) -> Bool {
+  if not @is_waiting(call) { return false }
+  @held[call.number] = :abandoned
+  true
+}
+
+// Frees a number whose last reply has arrived. Returns the call that this ends, or none if the call
+// had been abandoned.
 pub fn Outgoing.finish(edit self, number: Number) -> Call? {
-  call = try @held.swap_remove(number)
+  proved require @holds(number)
+
+  call = @waiting_call(number)
+  @held.swap_remove(number)
   @pool.release(number)
   call
 }

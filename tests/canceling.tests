@@ -1,0 +1,60 @@
+import awaiting
+import ./helpers { endpoint_with, events_of, job_from_peer, messages_of }
+
+test "a canceled call ends at once, and holds its number until any last reply" {
+  var endpoint = endpoint_with(1)
+  call = endpoint.call("slow")
+  expect endpoint.cancel(call)
+  expect events_of(edit endpoint) == [:ended(call, :canceled)]
+  expect messages_of(edit endpoint) == [:request(1, "slow"), :cancel(1)]
+  expect endpoint.call("too soon") fails :no_free_number
+
+  endpoint.receive(each(:stopped(1), :answer(1, 42), :failure(1, :busy)))
+  expect events_of(edit endpoint).is_empty()
+  expect endpoint.call("next").number == 1
+}
+
+test "a call is canceled only once" {
+  var endpoint = endpoint_with(1)
+  call = endpoint.call("slow")
+  expect endpoint.cancel(call) and not endpoint.cancel(call)
+  expect events_of(edit endpoint).size == 1 and messages_of(edit endpoint).size == 2
+}
+
+test "canceling a call that has ended leaves the next one with its number alone" {
+  var endpoint = endpoint_with(1)
+  ended = endpoint.call("first")
+  endpoint.receive(:answer(1, 42))
+  next = endpoint.call("second")
+  expect not endpoint.cancel(ended) and endpoint.is_waiting(next)
+  expect messages_of(edit endpoint) == [:request(1, "first"), :request(1, "second")]
+}
+
+test "a call that the peer stops by itself ends as canceled" {
+  var endpoint = endpoint_with(1)
+  call = endpoint.call("slow")
+  endpoint.receive(:stopped(1))
+  expect events_of(edit endpoint) == [:ended(call, :canceled)] and endpoint.can_call()
+}
+
+test "a canceled job is reported once, and isn't confirmed until its work has stopped" {
+  var endpoint = endpoint_with(1)
+  job = job_from_peer(edit endpoint, 1)
+  expect endpoint.is_wanted(job)
+  endpoint.receive(:cancel(1))
+  endpoint.receive(:cancel(1))
+  expect events_of(edit endpoint) == [:unwanted(job)] and not endpoint.is_wanted(job)
+  expect messages_of(edit endpoint).is_empty()
+  expect endpoint.receive(:request(1, "too soon")) fails :number_in_use(1)
+
+  expect endpoint.stop(job) and not endpoint.stop(job)
+  expect messages_of(edit endpoint) == [:stopped(1)]
+}
+
+test "a cancel that crosses the answer gets no second reply" {
+  var endpoint = endpoint_with(1)
+  endpoint.answer(job_from_peer(edit endpoint, 1), 42)
+  endpoint.receive(:cancel(1))
+  expect messages_of(edit endpoint) == [:answer(1, 42)] and events_of(edit endpoint).is_empty()
+  expect endpoint.is_wanted(job_from_peer(edit endpoint, 1))
+}
