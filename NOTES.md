@@ -19,3 +19,5 @@ SPEC.md is a short brief. These are the choices that its owner might make differ
 ## Other rules
 - A call that's refused has no outcome, and sends nothing. It isn't queued.
 - A cancel for a number with no job is ignored, and so is a second cancel for the same job.
+- Calls that are overdue together time out in the order of their deadlines, and then in the order that they were made.
+- A timeout of zero or less is accepted. The request is sent, and the call times out when the time is next given.

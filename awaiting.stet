@@ -1,7 +1,7 @@
 // Matches replies to calls in both directions over one connection.
 //
-// An Endpoint does no input or output. Give it your calls and the messages that arrive, and then
-// take from it the messages to send and the events to act on.
+// An Endpoint does no input or output. Give it your calls, the messages that arrive and the time,
+// and then take from it the messages to send and the events to act on.
 
 pub module
 
@@ -26,7 +26,7 @@ pub type Message<Request, Answer, Progress, Failure> =
   | stopped(Number)
 
 // How a call ended.
-pub type Outcome<Answer, Failure> = answered(Answer) | failed(Failure) | canceled
+pub type Outcome<Answer, Failure> = answered(Answer) | failed(Failure) | canceled | timed_out
 
 // What an endpoint tells its user.
 pub type Event<Request, Answer, Progress, Failure> =
@@ -91,6 +91,17 @@ pub fn Endpoint.next_event(edit self) -> Event<Request, Answer, Progress, Failur
   @events.pop_front()
 }
 
+// Returns when `advance` next has to be called, or none if no call is waiting.
+pub fn Endpoint.next_deadline(self) -> MonotonicTime? { (try @outgoing.earliest()).1 }
+
+// Times out each call whose deadline is at or before now, earliest first. As with `cancel`, the
+// peer is asked to stop, and the call's number is held back.
+pub fn Endpoint.advance(edit self, now: MonotonicTime) {
+  while @outgoing.earliest() is some((call, deadline)) and deadline <= now {
+    _ = @abandon(call, :timed_out)
+  }
+}
+
 // Whether `call` would succeed.
 pub fn Endpoint.can_call(self) -> Bool { not @outgoing.is_full() }
 
@@ -98,8 +109,13 @@ pub fn Endpoint.can_call(self) -> Bool { not @outgoing.is_full() }
 pub fn Endpoint.is_waiting(self, call: Call) -> Bool { @outgoing.is_waiting(call) }
 
 // Starts a call, whose outcome will come as one `:ended` event.
-pub fn Endpoint.call(edit self, take request: Request) -> Call fails Refusal {
-  call = @outgoing.start() else fail :no_free_number
+pub fn Endpoint.call(
+  edit self,
+  take request: Request,
+  timeout: Duration,
+  now: MonotonicTime,
+) -> Call fails Refusal {
+  call = @outgoing.start(now + timeout) else fail :no_free_number
   @outbox.push_back(:request(call.number, request))
   call
 }
@@ -140,9 +156,14 @@ pub fn Endpoint.stop(edit self, job: Job) -> ignorable Bool {
   true
 }
 
-// Takes in a message from the peer.
-pub fn Endpoint.receive(edit self, take message: Message<Request, Answer, Progress, Failure>)
-    fails Violation {
+// Takes in a message from the peer. It advances to now first, so a reply is late or on time however
+// seldom `advance` is called.
+pub fn Endpoint.receive(
+  edit self,
+  take message: Message<Request, Answer, Progress, Failure>,
+  now: MonotonicTime,
+) fails Violation {
+  @advance(now)
   match take message {
     :request(number, request) => @receive_request(number, request)
     :cancel(number) => @receive_cancel(number)

@@ -1,4 +1,5 @@
 // The calls that this end has made, and the numbers that they hold. Payloads never come here.
+import sorted { SortedMap }
 import ./numbers { Number, NumberRange, Pool }
 
 // Refers to one call. Numbers are reused and serials aren't, so a Call that's kept after its end
@@ -7,42 +8,64 @@ pub type Call { pub readonly serial: Size, pub readonly number: Number }
 
 pub Call is Equal
 
-// An abandoned call has ended for its caller, but the peer may still reply to it.
-type Holder = waiting(Call) | abandoned
+type Wait { call: Call, deadline: MonotonicTime }
 
-pub type Outgoing { pool: Pool, held: Map<Number, Holder>, pub readonly next_serial: Size }
+// The serial makes each key different, and puts calls with the same deadline in the order that they
+// were made.
+fn Wait.key(self) -> (MonotonicTime, Int) { (@deadline, @call.serial) }
+
+// An abandoned call has ended for its caller, but the peer may still reply to it.
+type Holder = waiting(Wait) | abandoned
+
+pub type Outgoing {
+  pool: Pool,
+  held: Map<Number, Holder>,
+  by_deadline: SortedMap<(MonotonicTime, Int), Call>,
+  pub readonly next_serial: Size,
+}
   claim every number: Number { @held.has(number) == @pool.is_taken(number) }
   claim every number, holder in @held {
-    if holder is :waiting(call) { call.number == number and call.serial < @next_serial }
+    if holder is :waiting(wait) {
+      wait.call.number == number and wait.call.serial < @next_serial
+    }
   }
 
 pub fn Outgoing.new(range: NumberRange) -> Outgoing {
-  Outgoing { pool: Pool(range), held: Map(), next_serial: 0 }
+  Outgoing { pool: Pool(range), held: Map(), by_deadline: SortedMap.new(), next_serial: 0 }
 }
 
 // Whether a reply with this number could still arrive.
 pub fn Outgoing.holds(self, number: Number) -> Bool { @held.has(number) }
 
-// Returns the call that has this number, unless that call has ended.
-pub fn Outgoing.waiting_call(self, number: Number) -> Call? {
-  if @held.get(number) is some(:waiting(call)) { call } else { none }
+fn Outgoing.wait_of(self, number: Number) -> Wait? {
+  if @held.get(number) is some(:waiting(wait)) { wait } else { none }
 }
 
-pub fn Outgoing.is_waiting(self, call: Call) -> Bool { @waiting_call(call.number) == call }
+pub fn Outgoing.is_waiting(self, call: Call) -> Bool { @wait_of(call.number)?.call == call }
+
+// Returns the waiting call that will time out first, and when.
+pub fn Outgoing.earliest(self) -> (Call, MonotonicTime)? {
+  entry = try @by_deadline.first()
+  (entry.value, entry.key.0)
+}
 
 pub fn Outgoing.is_full(self) -> Bool { @pool.is_exhausted() }
 
 // Numbers a new call, or returns none if every number is held.
-pub fn Outgoing.start(edit self) -> Call? {
+pub fn Outgoing.start(edit self, deadline: MonotonicTime) -> Call? {
   call = Call { serial: @next_serial, number: try @pool.acquire() }
   @next_serial += 1
-  @held[call.number] = :waiting(call)
+  wait = Wait { call, deadline }
+  @held[call.number] = :waiting(wait)
+  _ = @by_deadline.put(wait.key(), call)
   call
 }
 
 // Ends a call, but holds its number back. Returns false if the call had already ended.
 pub fn Outgoing.abandon(edit self, call: Call) -> Bool {
-  if not @is_waiting(call) { return false }
+  wait = @wait_of(call.number) else return false
+  if wait.call != call { return false }
+  _ = @by_deadline.remove(wait.key())
   @held[call.number] = :abandoned
   true
 }
@@ -52,8 +75,8 @@ pub fn Outgoing.abandon(edit self, call: Call) -> Bool {
 pub fn Outgoing.finish(edit self, number: Number) -> Call? {
   proved require @holds(number)
 
-  call = @waiting_call(number)
-  @held.swap_remove(number)
   @pool.release(number)
-  call
+  some(:waiting(wait)) = @held.swap_remove(number) else return none
+  _ = @by_deadline.remove(wait.key())
+  wait.call
 }

@@ -6,6 +6,9 @@ pub type TestEndpoint = Endpoint<Text, Int, u8, Problem>
 pub type TestMessage = Message<Text, Int, u8, Problem>
 pub type TestEvent = Event<Text, Int, u8, Problem>
 
+// The tests make up their times, counting from here.
+pub const start = MonotonicTime.distant_past() + 1h
+
 // Returns an endpoint whose numbers are 1 to last.
 pub fn endpoint_with(last: Number) -> TestEndpoint {
   require last >= 1
@@ -27,7 +30,7 @@ pub fn events_of(edit endpoint: TestEndpoint) -> List<TestEvent> {
 
 // Has the peer make a call, and returns its job.
 pub fn job_from_peer(edit endpoint: TestEndpoint, number: Number) -> Job {
-  endpoint.receive(:request(number, "work"))
+  endpoint.receive(:request(number, "work"), start)
   [:requested(job, request)] = events_of(edit endpoint) else panic("expected just the request")
   expect job.number == number and request == "work"
   job
