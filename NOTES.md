@@ -21,3 +21,4 @@ SPEC.md is a short brief. These are the choices that its owner might make differ
 - A cancel for a number with no job is ignored, and so is a second cancel for the same job.
 - Calls that are overdue together time out in the order of their deadlines, and then in the order that they were made.
 - A timeout of zero or less is accepted. The request is sent, and the call times out when the time is next given.
+- Progress never brings a deadline closer, even if it's given with an earlier time than the last.

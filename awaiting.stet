@@ -12,6 +12,7 @@ import ./outgoing { Outgoing }
 pub type Number = numbers.Number
 pub type NumberRange = numbers.NumberRange
 pub type Call = outgoing.Call
+pub type Timeouts = outgoing.Timeouts
 pub type Job = incoming.Job
 
 // What two endpoints send each other. Each end numbers its own calls, so the same number can be in
@@ -20,6 +21,7 @@ pub type Message<Request, Answer, Progress, Failure> =
   | request(Number, Request)
   // The caller no longer wants an answer. This has no reply of its own.
   | cancel(Number)
+  | progress(Number, Progress)
   // These are the last replies. After one, the caller may use the number again.
   | answer(Number, Answer)
   | failure(Number, Failure)
@@ -30,6 +32,7 @@ pub type Outcome<Answer, Failure> = answered(Answer) | failed(Failure) | cancele
 
 // What an endpoint tells its user.
 pub type Event<Request, Answer, Progress, Failure> =
+  | progressed(Call, Progress)
   | ended(Call, Outcome<Answer, Failure>)
   // The peer has made a call. Finish it with `answer`, `reject` or `stop`.
   | requested(Job, Request)
@@ -112,10 +115,10 @@ pub fn Endpoint.is_waiting(self, call: Call) -> Bool { @outgoing.is_waiting(call
 pub fn Endpoint.call(
   edit self,
   take request: Request,
-  timeout: Duration,
+  timeouts: Timeouts,
   now: MonotonicTime,
 ) -> Call fails Refusal {
-  call = @outgoing.start(now + timeout) else fail :no_free_number
+  call = @outgoing.start(timeouts, now) else fail :no_free_number
   @outbox.push_back(:request(call.number, request))
   call
 }
@@ -133,6 +136,14 @@ fn Endpoint.abandon(edit self, call: Call, take outcome: Outcome<Answer, Failure
 
 // Whether a job is unfinished, and the peer hasn't canceled it.
 pub fn Endpoint.is_wanted(self, job: Job) -> Bool { @incoming.is_wanted(job) }
+
+// Tells the peer how a job is going, which extends its call's deadline. Returns false, and sends
+// nothing, if the job is over or unwanted.
+pub fn Endpoint.report(edit self, job: Job, take progress: Progress) -> ignorable Bool {
+  if not @is_wanted(job) { return false }
+  @outbox.push_back(:progress(job.number, progress))
+  true
+}
 
 // Finishes a job with an answer. Returns false, and sends nothing, if the job is already over.
 pub fn Endpoint.answer(edit self, job: Job, take answer: Answer) -> ignorable Bool {
@@ -167,6 +178,7 @@ pub fn Endpoint.receive(
   match take message {
     :request(number, request) => @receive_request(number, request)
     :cancel(number) => @receive_cancel(number)
+    :progress(number, progress) => @receive_progress(number, progress, now)
     :answer(number, answer) => @receive_last_reply(number, :answered(answer))
     :failure(number, failure) => @receive_last_reply(number, :failed(failure))
     :stopped(number) => @receive_last_reply(number, :canceled)
@@ -184,6 +196,12 @@ fn Endpoint.receive_request(edit self, number: Number, take request: Request) fa
 // confirmation. To confirm it again would end the peer's next call with that number.
 fn Endpoint.receive_cancel(edit self, number: Number) {
   if @incoming.cancel(number) is some(job) { @events.push_back(:unwanted(job)) }
+}
+
+fn Endpoint.receive_progress(edit self, number: Number, take progress: Progress, now: MonotonicTime)
+    fails Violation {
+  if not @outgoing.holds(number) { fail :unexpected_reply(number) }
+  if @outgoing.extend(number, now) is some(call) { @events.push_back(:progressed(call, progress)) }
 }
 
 fn Endpoint.receive_last_reply(edit self, number: Number, take outcome: Outcome<Answer, Failure>)

@@ -8,7 +8,17 @@ pub type Call { pub readonly serial: Size, pub readonly number: Number }
 
 pub Call is Equal
 
-type Wait { call: Call, deadline: MonotonicTime }
+// A call times out once it has gone for `idle` with no report of progress, or has run for `total`
+// whatever was reported. The second is its hard deadline.
+pub data Timeouts { idle: Duration, total: Duration }
+
+type Wait { call: Call, idle: Duration, deadline: MonotonicTime, hard_deadline: MonotonicTime }
+
+// Returns the wait as a report of progress leaves it. A report never brings the deadline closer,
+// even if now is earlier than a time that was given before.
+fn Wait.extended(self, now: MonotonicTime) -> Wait {
+  Wait { ..self, deadline: min(max(@deadline, now + @idle), @hard_deadline) }
+}
 
 // The serial makes each key different, and puts calls with the same deadline in the order that they
 // were made.
@@ -52,13 +62,26 @@ pub fn Outgoing.earliest(self) -> (Call, MonotonicTime)? {
 pub fn Outgoing.is_full(self) -> Bool { @pool.is_exhausted() }
 
 // Numbers a new call, or returns none if every number is held.
-pub fn Outgoing.start(edit self, deadline: MonotonicTime) -> Call? {
+pub fn Outgoing.start(edit self, timeouts: Timeouts, now: MonotonicTime) -> Call? {
   call = Call { serial: @next_serial, number: try @pool.acquire() }
   @next_serial += 1
-  wait = Wait { call, deadline }
+  hard_deadline = now + timeouts.total
+  deadline = min(now + timeouts.idle, hard_deadline)
+  wait = Wait { call, idle: timeouts.idle, deadline, hard_deadline }
   @held[call.number] = :waiting(wait)
   _ = @by_deadline.put(wait.key(), call)
   call
+}
+
+// Extends the deadline of the call that has this number, and returns the call. Returns none if no
+// call is waiting on that number.
+pub fn Outgoing.extend(edit self, number: Number, now: MonotonicTime) -> Call? {
+  wait = try @wait_of(number)
+  extended = wait.extended(now)
+  @held[number] = :waiting(extended)
+  _ = @by_deadline.remove(wait.key())
+  _ = @by_deadline.put(extended.key(), wait.call)
+  wait.call
 }
 
 // Ends a call, but holds its number back. Returns false if the call had already ended.

@@ -1,5 +1,5 @@
 import awaiting
-import ./helpers { endpoint_with, events_of, job_from_peer, messages_of, start }
+import ./helpers { endpoint_with, events_of, fixed, job_from_peer, messages_of, start }
 
 test "jobs can be finished in any order" {
   var endpoint = endpoint_with(9)
@@ -21,7 +21,7 @@ test "a finished job can't answer the next call with its number" {
 
 test "the same number can be in use in both directions" {
   var endpoint = endpoint_with(1)
-  call = endpoint.call("ours", 1m, start)
+  call = endpoint.call("ours", fixed(1m), start)
   job = job_from_peer(edit endpoint, 1)
   endpoint.answer(job, 7)
   expect endpoint.is_waiting(call) and not endpoint.can_call()

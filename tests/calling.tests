@@ -1,10 +1,10 @@
 import awaiting
-import ./helpers { endpoint_with, events_of, messages_of, start }
+import ./helpers { endpoint_with, events_of, fixed, messages_of, start }
 
 test "replies find their calls in any order" {
   var endpoint = endpoint_with(9)
-  first = endpoint.call("first", 1m, start)
-  second = endpoint.call("second", 1m, start)
+  first = endpoint.call("first", fixed(1m), start)
+  second = endpoint.call("second", fixed(1m), start)
   expect messages_of(edit endpoint) == [:request(1, "first"), :request(2, "second")]
 
   endpoint.receive(:failure(2, :busy), start)
@@ -15,13 +15,13 @@ test "replies find their calls in any order" {
 
 test "a call is refused until a number is free" {
   var endpoint = endpoint_with(1)
-  first = endpoint.call("first", 1m, start)
+  first = endpoint.call("first", fixed(1m), start)
   expect not endpoint.can_call()
-  expect endpoint.call("refused", 1m, start) fails :no_free_number
+  expect endpoint.call("refused", fixed(1m), start) fails :no_free_number
 
   endpoint.receive(:answer(1, 42), start)
   expect endpoint.can_call()
-  second = endpoint.call("second", 1m, start)
+  second = endpoint.call("second", fixed(1m), start)
   expect second.number == first.number and second != first
   expect endpoint.is_waiting(second) and not endpoint.is_waiting(first)
   expect messages_of(edit endpoint) == [:request(1, "first"), :request(1, "second")]
@@ -29,7 +29,7 @@ test "a call is refused until a number is free" {
 
 test "a second reply is a violation, and doesn't end the call again" {
   var endpoint = endpoint_with(9)
-  call = endpoint.call("once", 1m, start)
+  call = endpoint.call("once", fixed(1m), start)
   endpoint.receive(:answer(1, 42), start)
   expect endpoint.receive(each(:answer(1, 43), :failure(1, :busy)), start) fails :unexpected_reply(
     1

@@ -1,38 +1,38 @@
 import awaiting
-import ./helpers { endpoint_with, events_of, job_from_peer, messages_of, start }
+import ./helpers { endpoint_with, events_of, fixed, job_from_peer, messages_of, start }
 
 test "a canceled call ends at once, and holds its number until any last reply" {
   var endpoint = endpoint_with(1)
-  call = endpoint.call("slow", 1m, start)
+  call = endpoint.call("slow", fixed(1m), start)
   expect endpoint.cancel(call)
   expect events_of(edit endpoint) == [:ended(call, :canceled)]
   expect messages_of(edit endpoint) == [:request(1, "slow"), :cancel(1)]
-  expect endpoint.call("too soon", 1m, start) fails :no_free_number
+  expect endpoint.call("too soon", fixed(1m), start) fails :no_free_number
 
   endpoint.receive(each(:stopped(1), :answer(1, 42), :failure(1, :busy)), start)
   expect events_of(edit endpoint).is_empty()
-  expect endpoint.call("next", 1m, start).number == 1
+  expect endpoint.call("next", fixed(1m), start).number == 1
 }
 
 test "a call is canceled only once" {
   var endpoint = endpoint_with(1)
-  call = endpoint.call("slow", 1m, start)
+  call = endpoint.call("slow", fixed(1m), start)
   expect endpoint.cancel(call) and not endpoint.cancel(call)
   expect events_of(edit endpoint).size == 1 and messages_of(edit endpoint).size == 2
 }
 
 test "canceling a call that has ended leaves the next one with its number alone" {
   var endpoint = endpoint_with(1)
-  ended = endpoint.call("first", 1m, start)
+  ended = endpoint.call("first", fixed(1m), start)
   endpoint.receive(:answer(1, 42), start)
-  next = endpoint.call("second", 1m, start)
+  next = endpoint.call("second", fixed(1m), start)
   expect not endpoint.cancel(ended) and endpoint.is_waiting(next)
   expect messages_of(edit endpoint) == [:request(1, "first"), :request(1, "second")]
 }
 
 test "a call that the peer stops by itself ends as canceled" {
   var endpoint = endpoint_with(1)
-  call = endpoint.call("slow", 1m, start)
+  call = endpoint.call("slow", fixed(1m), start)
   endpoint.receive(:stopped(1), start)
   expect events_of(edit endpoint) == [:ended(call, :canceled)] and endpoint.can_call()
 }

@@ -1,9 +1,9 @@
 import awaiting
-import ./helpers { TestEvent, endpoint_with, events_of, messages_of, start }
+import ./helpers { TestEvent, endpoint_with, events_of, fixed, messages_of, start }
 
 test "a call times out at its deadline, and holds its number until the peer confirms" {
   var endpoint = endpoint_with(1)
-  call = endpoint.call("slow", 5s, start)
+  call = endpoint.call("slow", fixed(5s), start)
   endpoint.advance(start + 5s - 1us)
   expect endpoint.is_waiting(call)
 
@@ -19,8 +19,8 @@ test "a call times out at its deadline, and holds its number until the peer conf
 
 test "an answer at the deadline is late, even if nothing advanced the time" {
   var endpoint = endpoint_with(9)
-  prompt = endpoint.call("prompt", 5s, start)
-  late = endpoint.call("late", 5s, start)
+  prompt = endpoint.call("prompt", fixed(5s), start)
+  late = endpoint.call("late", fixed(5s), start)
   endpoint.receive(:answer(1, 1), start + 5s - 1us)
   endpoint.receive(:answer(2, 2), start + 5s)
   expect events_of(edit endpoint) == [:ended(prompt, :answered(1)), :ended(late, :timed_out)]
@@ -28,7 +28,7 @@ test "an answer at the deadline is late, even if nothing advanced the time" {
 
 test "calls time out by deadline, and then in the order that they were made" {
   var endpoint = endpoint_with(9)
-  calls = [3s, 1s, 3s, 2s].map(timeout => endpoint.call("slow", timeout, start))
+  calls = [3s, 1s, 3s, 2s].map(timeout => endpoint.call("slow", fixed(timeout), start))
   endpoint.advance(start + 1m)
   expect events_of(edit endpoint) == [1, 3, 0, 2].map(at => TestEvent.ended(calls[at], :timed_out))
 }
@@ -36,9 +36,9 @@ test "calls time out by deadline, and then in the order that they were made" {
 test "the next deadline is that of a call that's still waiting" {
   var endpoint = endpoint_with(9)
   expect endpoint.next_deadline() is none
-  _ = endpoint.call("times out", 3s, start)
-  _ = endpoint.call("answered", 1s, start)
-  canceled = endpoint.call("canceled", 2s, start)
+  _ = endpoint.call("times out", fixed(3s), start)
+  _ = endpoint.call("answered", fixed(1s), start)
+  canceled = endpoint.call("canceled", fixed(2s), start)
   expect endpoint.next_deadline() == start + 1s
   endpoint.receive(:answer(2, 42), start)
   expect endpoint.next_deadline() == start + 2s
@@ -50,23 +50,23 @@ test "the next deadline is that of a call that's still waiting" {
 
 test "a call doesn't inherit the deadline of the last one with its number" {
   var endpoint = endpoint_with(1)
-  _ = endpoint.call("first", 1s, start)
+  _ = endpoint.call("first", fixed(1s), start)
   endpoint.receive(:answer(1, 42), start)
-  second = endpoint.call("second", 5s, start)
+  second = endpoint.call("second", fixed(5s), start)
   endpoint.advance(start + 2s)
   expect endpoint.is_waiting(second)
 }
 
 test "a call with no time left times out when the time is next given" {
   var endpoint = endpoint_with(1)
-  call = endpoint.call("hopeless", each(0s, -1h), start)
+  call = endpoint.call("hopeless", fixed(each(0s, -1h)), start)
   endpoint.advance(start)
   expect events_of(edit endpoint) == [:ended(call, :timed_out)]
 }
 
 test "a huge timeout doesn't overflow" {
   var endpoint = endpoint_with(1)
-  call = endpoint.call("patient", Duration.from_ms(Int.max_value()), start)
+  call = endpoint.call("patient", fixed(Duration.from_ms(Int.max_value())), start)
   endpoint.advance(start + 1_000_000h)
   expect endpoint.is_waiting(call)
 }

@@ -1,4 +1,4 @@
-import awaiting { Endpoint, Event, Job, Message, Number, NumberRange }
+import awaiting { Endpoint, Event, Job, Message, Number, NumberRange, Timeouts }
 
 // The four payloads have different types, so that a mix-up doesn't compile.
 pub type Problem = busy | unknown
@@ -8,6 +8,9 @@ pub type TestEvent = Event<Text, Int, u8, Problem>
 
 // The tests make up their times, counting from here.
 pub const start = MonotonicTime.distant_past() + 1h
+
+// Returns timeouts that progress can't extend.
+pub fn fixed(timeout: Duration) -> Timeouts { Timeouts { idle: timeout, total: timeout } }
 
 // Returns an endpoint whose numbers are 1 to last.
 pub fn endpoint_with(last: Number) -> TestEndpoint {
