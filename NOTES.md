@@ -22,3 +22,5 @@ SPEC.md is a short brief. These are the choices that its owner might make differ
 - Calls that are overdue together time out in the order of their deadlines, and then in the order that they were made.
 - A timeout of zero or less is accepted. The request is sent, and the call times out when the time is next given.
 - Progress never brings a deadline closer, even if it's given with an earlier time than the last.
+- `cancel` and `disconnect` aren't given the time. An overdue call that nothing has timed out yet ends as canceled or disconnected.
+- On a disconnect, calls end in the order of their deadlines. Then the jobs that were still wanted are reported as unwanted, oldest first.

@@ -27,8 +27,13 @@ pub type Message<Request, Answer, Progress, Failure> =
   | failure(Number, Failure)
   | stopped(Number)
 
-// How a call ended.
-pub type Outcome<Answer, Failure> = answered(Answer) | failed(Failure) | canceled | timed_out
+// How a call ended. After the last three, the peer may or may not have done the work.
+pub type Outcome<Answer, Failure> =
+  | answered(Answer)
+  | failed(Failure)
+  | canceled
+  | timed_out
+  | disconnected
 
 // What an endpoint tells its user.
 pub type Event<Request, Answer, Progress, Failure> =
@@ -36,17 +41,18 @@ pub type Event<Request, Answer, Progress, Failure> =
   | ended(Call, Outcome<Answer, Failure>)
   // The peer has made a call. Finish it with `answer`, `reject` or `stop`.
   | requested(Job, Request)
-  // The peer no longer wants a job. It still has to be finished, or the peer never gets its number
-  // back, so call `stop` once the work has stopped, or let the work run to its end.
+  // The peer has canceled a job, or is gone. A canceled job still has to be finished, or the peer
+  // never gets its number back. So call `stop` once the work has stopped, or let it run to its end.
   | unwanted(Job)
 
 // Why a call wasn't made. It has no outcome, and nothing was sent.
-pub type Refusal = no_free_number
+pub type Refusal = no_free_number | disconnected
 
 Refusal is Shown {
   fn text(self) -> Text {
     match self {
       :no_free_number => "every call number is in use"
+      :disconnected => "the connection has ended"
     }
   }
 }
@@ -66,6 +72,7 @@ Violation is Shown {
 
 // One end of a connection. It's unique, since a copy would give out the same numbers again.
 pub unique type Endpoint<Request: Owned, Answer: Owned, Progress: Owned, Failure: Owned> {
+  pub readonly is_connected: Bool,
   range: NumberRange,
   outgoing: Outgoing,
   incoming: Incoming,
@@ -76,6 +83,7 @@ pub unique type Endpoint<Request: Owned, Answer: Owned, Progress: Owned, Failure
 // Both ends have to use the same range. Its size is the most calls that each can have open at once.
 pub fn Endpoint.new(range: NumberRange) -> Endpoint<Request, Answer, Progress, Failure> {
   Endpoint {
+    is_connected: true,
     range,
     outgoing: Outgoing(range),
     incoming: Incoming(),
@@ -106,7 +114,7 @@ pub fn Endpoint.advance(edit self, now: MonotonicTime) {
 }
 
 // Whether `call` would succeed.
-pub fn Endpoint.can_call(self) -> Bool { not @outgoing.is_full() }
+pub fn Endpoint.can_call(self) -> Bool { @is_connected and not @outgoing.is_full() }
 
 // Whether a call has yet to end.
 pub fn Endpoint.is_waiting(self, call: Call) -> Bool { @outgoing.is_waiting(call) }
@@ -118,6 +126,7 @@ pub fn Endpoint.call(
   timeouts: Timeouts,
   now: MonotonicTime,
 ) -> Call fails Refusal {
+  if not @is_connected { fail :disconnected }
   call = @outgoing.start(timeouts, now) else fail :no_free_number
   @outbox.push_back(:request(call.number, request))
   call
@@ -167,13 +176,23 @@ pub fn Endpoint.stop(edit self, job: Job) -> ignorable Bool {
   true
 }
 
+// Says that the connection has ended for good. Each waiting call ends as disconnected, each job is
+// over, and unsent messages are dropped. Events are kept, so go on taking those.
+pub fn Endpoint.disconnect(edit self) {
+  while @outgoing.earliest() is some((call, _)) { _ = @abandon(call, :disconnected) }
+  for job in @incoming.finish_all() { @events.push_back(:unwanted(job)) }
+  @outbox.clear()
+  @is_connected = false
+}
+
 // Takes in a message from the peer. It advances to now first, so a reply is late or on time however
-// seldom `advance` is called.
+// seldom `advance` is called. After `disconnect`, messages are ignored.
 pub fn Endpoint.receive(
   edit self,
   take message: Message<Request, Answer, Progress, Failure>,
   now: MonotonicTime,
 ) fails Violation {
+  if not @is_connected { return }
   @advance(now)
   match take message {
     :request(number, request) => @receive_request(number, request)

@@ -48,3 +48,10 @@ pub fn Incoming.finish(edit self, job: Job) -> Bool {
   @open.swap_remove(job.number)
   true
 }
+
+// Closes every job, and returns those that were still wanted, oldest first.
+pub fn Incoming.finish_all(edit self) -> List<Job> {
+  wanted = @open.filter_map((_, open) => if open.is_canceled { none } else { some(open.job) })
+  @open.clear()
+  wanted.sorted_by(job => job.serial)
+}

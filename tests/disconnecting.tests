@@ -1,0 +1,44 @@
+import awaiting
+import ./helpers { endpoint_with, events_of, fixed, job_from_peer, messages_of, start }
+
+test "a disconnect ends the calls that were waiting, and no others" {
+  var endpoint = endpoint_with(9)
+  calls = [4s, 3s, 2s, 1s].map(timeout => endpoint.call("slow", fixed(timeout), start))
+  endpoint.receive(:answer(2, 42), start)
+  endpoint.cancel(calls[2])
+  endpoint.disconnect()
+  endpoint.disconnect()
+  endpoint.advance(start + 1h)
+  expect events_of(edit endpoint) == [
+    :ended(calls[1], :answered(42)),
+    :ended(calls[2], :canceled),
+    :ended(calls[3], :disconnected),
+    :ended(calls[0], :disconnected),
+  ]
+
+  expect messages_of(edit endpoint).is_empty() and endpoint.next_deadline() is none
+}
+
+test "a disconnect ends every job, and reports those that were still wanted" {
+  var endpoint = endpoint_with(9)
+  jobs = [4, 3, 2, 1].map(number => job_from_peer(edit endpoint, u32(number)))
+  endpoint.answer(jobs[0], 42)
+  endpoint.receive(:cancel(jobs[2].number), start)
+  endpoint.disconnect()
+  expect events_of(edit endpoint) == [:unwanted(jobs[2]), :unwanted(jobs[1]), :unwanted(jobs[3])]
+  for job in jobs {
+    expect not endpoint.report(job, 50) and not endpoint.answer(job, 42)
+  }
+
+  expect messages_of(edit endpoint).is_empty()
+}
+
+test "after a disconnect, calls are refused and messages are ignored" {
+  var endpoint = endpoint_with(9)
+  call = endpoint.call("slow", fixed(1m), start)
+  endpoint.disconnect()
+  expect not endpoint.is_connected and not endpoint.can_call()
+  expect endpoint.call("refused", fixed(1m), start) fails :disconnected
+  endpoint.receive(each(:answer(1, 42), :answer(2, 42), :request(1, "work")), start)
+  expect events_of(edit endpoint) == [:ended(call, :disconnected)]
+}
