@@ -1,0 +1,246 @@
+// Compares an endpoint with a plain model, under a peer that may send anything.
+import awaiting { Call, Job, Number, Outcome, Refusal, Timeouts, Violation }
+import random
+import ./helpers {
+  Problem, TestEndpoint, TestEvent, TestMessage, endpoint_with, events_of, messages_of, start,
+}
+
+const last_number: Number = 3
+
+// This is small, so that steps often meet on a number, a call or a time. As a number, 0 and 4 are
+// out of range.
+type Small = u8 where it <= 4
+
+// A step picks a call or a job by counting back from the newest, whether or not it's over.
+type Step =
+  | call(idle: Small, total: Small)
+  | cancel(Small)
+  | report(Small)
+  | answer(Small)
+  | reject(Small)
+  | stop(Small)
+  | peer_requests(Small)
+  | peer_cancels(Small)
+  | peer_reports(Small)
+  | peer_answers(Small)
+  | peer_rejects(Small)
+  | peer_stops(Small)
+  | pass_second
+  | advance
+
+// The model forgets nothing, and searches all that it has seen.
+type Model {
+  now: MonotonicTime = start,
+  calls: List<ModelCall> = [],
+  jobs: List<ModelJob> = [],
+  messages: List<TestMessage> = [],
+  events: List<TestEvent> = [],
+}
+
+type ModelCall {
+  call: Call,
+  timeouts: Timeouts,
+  made: MonotonicTime,
+  last_heard: MonotonicTime,
+  has_ended: Bool = false,
+  has_last_reply: Bool = false,
+}
+
+type ModelJob { job: Job, is_canceled: Bool = false, is_finished: Bool = false }
+
+fn ModelCall.deadline(self) -> MonotonicTime {
+  min(@last_heard + @timeouts.idle, @made + @timeouts.total)
+}
+
+fn Model.find_call(self, number: Number) -> Int? {
+  @calls.find_where(made => made.call.number == number and not made.has_last_reply)
+}
+
+fn Model.find_job(self, number: Number) -> Int? {
+  @jobs.find_where(taken => taken.job.number == number and not taken.is_finished)
+}
+
+// Returns the positions of the calls that haven't ended, by deadline.
+fn Model.waiting(self) -> List<Int> {
+  List
+    .filled_by(@calls.size, at => at)
+    .filter(at => not @calls[at].has_ended)
+    .sorted_by(at => @calls[at].deadline())
+}
+
+fn Model.end(edit self, at: Int, take outcome: Outcome<Int, Problem>) {
+  @calls[at].has_ended = true
+  @events.push(:ended(@calls[at].call, outcome))
+}
+
+fn Model.abandon(edit self, at: Int, take outcome: Outcome<Int, Problem>) {
+  @end(at, outcome)
+  @messages.push(:cancel(@calls[at].call.number))
+}
+
+fn Model.advance(edit self) {
+  for at in @waiting() {
+    if @calls[at].deadline() <= @now { @abandon(at, :timed_out) }
+  }
+}
+
+fn Model.disconnect(edit self) {
+  for at in @waiting() { @end(at, :disconnected) }
+  for taken in @jobs {
+    if not taken.is_finished and not taken.is_canceled { @events.push(:unwanted(taken.job)) }
+  }
+}
+
+fn Model.last_reply(edit self, number: Number, take outcome: Outcome<Int, Problem>) -> Violation? {
+  at = @find_call(number) else return :unexpected_reply(number)
+  @calls[at].has_last_reply = true
+  if not @calls[at].has_ended { @end(at, outcome) }
+  none
+}
+
+// Only an endpoint can make a Job, so the model is lent the one that it made, if any.
+fn Model.receive(edit self, message: TestMessage, new_job: Job?) -> Violation? {
+  @advance()
+  match message {
+    :request(number, request) => {
+      if number < 1 or number > last_number { return :out_of_range(number) }
+      if @find_job(number) is not none { return :number_in_use(number) }
+      job = new_job else panic("a valid request made no job")
+      expect job.number == number and @jobs.all(taken => taken.job != job)
+      @jobs.push(ModelJob { job })
+      @events.push(:requested(job, request))
+    }
+    :cancel(number) => if @find_job(number) is some(at) and not @jobs[at].is_canceled {
+      @jobs[at].is_canceled = true
+      @events.push(:unwanted(@jobs[at].job))
+    }
+    :progress(number, progress) => {
+      at = @find_call(number) else return :unexpected_reply(number)
+      @calls[at].last_heard = @now
+      if not @calls[at].has_ended { @events.push(:progressed(@calls[at].call, progress)) }
+    }
+    :answer(number, answer) => return @last_reply(number, :answered(answer))
+    :failure(number, problem) => return @last_reply(number, :failed(problem))
+    :stopped(number) => return @last_reply(number, :canceled)
+  }
+
+  none
+}
+
+type Trial { endpoint: TestEndpoint, model: Model = Model {}, events: List<TestEvent> = [] }
+
+fn Trial.call(edit self, timeouts: Timeouts) {
+  now = @model.now
+  is_full = @model.calls.count(made => not made.has_last_reply) == last_number
+  expect @endpoint.can_call() == not is_full
+  if is_full {
+    expect @endpoint.call("refused", timeouts, now) fails Refusal.no_free_number
+    return
+  }
+
+  call = @endpoint.call("work", timeouts, now)
+  expect 1 <= call.number <= last_number and @model.find_call(call.number) is none
+  expect @model.calls.all(made => made.call != call)
+  @model.calls.push(ModelCall { call, timeouts, made: now, last_heard: now })
+  @model.messages.push(:request(call.number, "work"))
+}
+
+fn Trial.cancel(edit self, back: Small) {
+  at = Size.of(@model.calls.size - 1 - back) else return
+  expect @endpoint.cancel(@model.calls[at].call) == not @model.calls[at].has_ended
+  if not @model.calls[at].has_ended { @model.abandon(at, :canceled) }
+}
+
+fn Trial.report(edit self, back: Small) {
+  taken = @model.jobs.get(@model.jobs.size - 1 - back) else return
+  is_wanted = not taken.is_finished and not taken.is_canceled
+  expect @endpoint.report(taken.job, 50) == is_wanted
+  if is_wanted { @model.messages.push(:progress(taken.job.number, 50)) }
+}
+
+fn Trial.finish(
+  edit self,
+  back: Small,
+  finish: fn(edit TestEndpoint, Job) -> Bool,
+  reply: fn(Number) -> TestMessage,
+) {
+  edit taken = @model.jobs.get(@model.jobs.size - 1 - back) else return
+  expect finish(edit @endpoint, taken.job) == not taken.is_finished
+  if not taken.is_finished { @model.messages.push(reply(taken.job.number)) }
+  taken.is_finished = true
+}
+
+fn Trial.receive(edit self, message: TestMessage) {
+  var violation: Violation? = none
+  @endpoint.receive(message, @model.now) catch found { violation = found }
+  @events = events_of(edit @endpoint)
+  new_job = if @events.last() is some(:requested(job, _)) { some(job) } else { none }
+  expect violation == @model.receive(message, new_job)
+}
+
+fn Trial.take_step(edit self, step: Step) {
+  match step {
+    :call(idle, total) => @call(Timeouts { idle: 1s * idle, total: 2s * total })
+    :cancel(back) => @cancel(back)
+    :report(back) => @report(back)
+    :answer(back) =>
+      @finish(back, (edit end, job) => end.answer(job, 7), number => :answer(number, 7))
+    :reject(back) =>
+      @finish(back, (edit end, job) => end.reject(job, :busy), number => :failure(number, :busy))
+    :stop(back) => @finish(back, (edit end, job) => end.stop(job), number => :stopped(number))
+    :peer_requests(number) => @receive(:request(number, "theirs"))
+    :peer_cancels(number) => @receive(:cancel(number))
+    :peer_reports(number) => @receive(:progress(number, 25))
+    :peer_answers(number) => @receive(:answer(number, 8))
+    :peer_rejects(number) => @receive(:failure(number, :unknown))
+    :peer_stops(number) => @receive(:stopped(number))
+    :pass_second => @model.now += 1s
+    :advance => {
+      @endpoint.advance(@model.now)
+      @model.advance()
+    }
+  }
+}
+
+fn Trial.compare_output(edit self) {
+  expect replace(edit @events, []) + events_of(edit @endpoint) == replace(edit @model.events, [])
+  expect messages_of(edit @endpoint) == replace(edit @model.messages, [])
+}
+
+fn Trial.compare_state(self) {
+  expect @endpoint.next_deadline()
+    == @model.waiting().first().map(at => @model.calls[at].deadline())
+  for made in @model.calls { expect @endpoint.is_waiting(made.call) == not made.has_ended }
+  for taken in @model.jobs {
+    expect @endpoint.is_wanted(taken.job) == not (taken.is_finished or taken.is_canceled)
+  }
+}
+
+fn run(steps: [Step]) {
+  var trial = Trial { endpoint: endpoint_with(last_number) }
+  for step in steps {
+    trial.take_step(step)
+    trial.compare_output()
+    trial.compare_state()
+  }
+
+  trial.endpoint.disconnect()
+  trial.model.disconnect()
+  trial.compare_output()
+}
+
+test "an endpoint agrees with the model" (steps: List<Step>) { run(steps) }
+
+// Generated lists are short, so they seldom keep a call alive up to its hard deadline.
+test "an endpoint agrees with the model while progress keeps coming" (seed: u64) {
+  var rng = random.new(seed)
+  run(List.filled_by(200, _ => {
+    small = Small.of(u8(rng.below(5))) else panic("it's below 5")
+    match rng.below(12) {
+      0..=1 => Step.call(small, 3)
+      2..=7 => Step.peer_reports(small)
+      8 => Step.peer_answers(small)
+      else => Step.pass_second
+    }
+  }))
+}
