@@ -1,0 +1,188 @@
+// Connects two endpoints that call each other at once, over wires that delay messages. Every
+// request is different, and its replies quote it, so a reply that reaches the wrong call shows.
+import awaiting { Call, Endpoint, Job, Message, Number, NumberRange, Timeouts }
+import random
+import ./helpers { start }
+
+const numbers = NumberRange { first: 1, last: 2 }
+const timeouts = Timeouts { idle: 2s, total: 5s }
+
+// Each payload is the position of the call among those that its side has made.
+type Made { call: Call, at: MonotonicTime, endings: Int = 0, was_abandoned: Bool = false }
+type Work { job: Job, request: Int, is_finished: Bool = false }
+
+type Side {
+  endpoint: Endpoint<Int, Int, Int, Int> = Endpoint.new(numbers),
+  made: List<Made> = [],
+  work: List<Work> = [],
+  // What this side has sent, and the other has yet to receive.
+  wire: Deque<Message<Int, Int, Int, Int>> = Deque(),
+}
+
+// A pick counts back from the newest call or job, whether or not it's over.
+type Pick = u8 where it <= 2
+
+type Action =
+  | call
+  | cancel(Pick)
+  | report(Pick)
+  | answer(Pick)
+  | reject(Pick)
+  | stop(Pick)
+  | receive
+  | advance
+
+// Whether anything could still bring the other side a reply with this number.
+fn Side.may_reply_to(self, number: Number) -> Bool {
+  @work.any(work => work.job.number == number and not work.is_finished)
+    or @wire.any(message => match message {
+      :request(_, _) | :cancel(_) => false
+      :progress(about, _) | :answer(about, _) | :failure(about, _) | :stopped(about) =>
+        about == number
+    })
+}
+
+fn Side.finish(edit self, at: Int, finish: fn(edit Endpoint<Int, Int, Int, Int>, Work) -> Bool) {
+  edit work = @work.get(at) else return
+  expect finish(edit @endpoint, work) == not work.is_finished
+  work.is_finished = true
+}
+
+fn Side.act(edit self, edit peer: Side, action: Action, now: MonotonicTime) {
+  newest_job = @work.size - 1
+  match action {
+    :call => if @endpoint.can_call() {
+      call = @endpoint.call(@made.size, timeouts, now)
+      expect not peer.may_reply_to(call.number)
+      @made.push(Made { call, at: now })
+    }
+    :cancel(pick) => if edit @made.get(@made.size - 1 - pick) is some(made) {
+      if @endpoint.cancel(made.call) { made.was_abandoned = true }
+    }
+    :report(pick) => if @work.get(newest_job - pick) is some(work) {
+      @endpoint.report(work.job, work.request)
+    }
+    :answer(pick) =>
+      @finish(newest_job - pick, (edit end, work) => end.answer(work.job, work.request))
+    :reject(pick) =>
+      @finish(newest_job - pick, (edit end, work) => end.reject(work.job, work.request))
+    :stop(pick) => @finish(newest_job - pick, (edit end, work) => end.stop(work.job))
+    // A violation fails the test, since neither side breaks the protocol.
+    :receive => if peer.wire.pop_front() is some(message) { @endpoint.receive(message, now) }
+    :advance => @endpoint.advance(now)
+  }
+
+  while @endpoint.next_message() is some(message) { @wire.push_back(message) }
+  @handle_events(peer, now)
+}
+
+fn Side.handle_events(edit self, peer: Side, now: MonotonicTime) {
+  while @endpoint.next_event() is some(event) {
+    match event {
+      :requested(job, request) => @work.push(Work { job, request })
+      :unwanted(job) => {
+        work = @work.first_where(work => work.job == job) else panic("it was never requested")
+        expect peer.made[work.request].was_abandoned or not @endpoint.is_connected
+      }
+      :progressed(call, request) => {
+        made = @made[request]
+        expect made.call == call and made.endings == 0 and now < made.at + timeouts.total
+      }
+      :ended(call, outcome) => {
+        request = @made.find_where(made => made.call == call) else panic("it was never made")
+        edit made = @made[request]
+        made.endings += 1
+        match outcome {
+          :answered(quoted) | :failed(quoted) =>
+            expect quoted == request and now < made.at + timeouts.total
+          :timed_out => {
+            expect now >= made.at + timeouts.idle
+            made.was_abandoned = true
+          }
+          :canceled | :disconnected => {}
+        }
+      }
+    }
+  }
+}
+
+type Pair { left: Side = Side {}, right: Side = Side {}, now: MonotonicTime = start }
+type Step = left(Action) | right(Action) | pass_second
+type Ending = settle | disconnect
+
+fn Pair.take_step(edit self, step: Step) {
+  match step {
+    :left(action) => @left.act(edit @right, action, @now)
+    :right(action) => @right.act(edit @left, action, @now)
+    :pass_second => @now += 1s
+  }
+}
+
+// Delivers all that the peer has sent, and finishes every job.
+fn Side.catch_up(edit self, edit peer: Side, now: MonotonicTime) {
+  while not peer.wire.is_empty() { @act(edit peer, :receive, now) }
+  for at in 0..@work.size {
+    @finish(at, (edit end, work) => end.answer(work.job, work.request))
+  }
+
+  @act(edit peer, :advance, now)
+}
+
+fn Side.expect_every_number_free(edit self, now: MonotonicTime) {
+  for _ in numbers.first..=numbers.last { _ = @endpoint.call(0, timeouts, now) }
+}
+
+fn run(steps: [Step], ending: Ending) {
+  var pair = Pair {}
+  for step in steps { pair.take_step(step) }
+
+  match ending {
+    :settle => {
+      for _ in 0..2 {
+        pair.left.catch_up(edit pair.right, pair.now)
+        pair.right.catch_up(edit pair.left, pair.now)
+      }
+
+      pair.left.expect_every_number_free(pair.now)
+      pair.right.expect_every_number_free(pair.now)
+    }
+    :disconnect => {
+      pair.left.endpoint.disconnect()
+      pair.right.endpoint.disconnect()
+      pair.take_step(:left(:receive))
+      pair.take_step(:right(:receive))
+    }
+  }
+
+  expect (pair.left.made + pair.right.made).all(made => made.endings == 1)
+}
+
+test "each call ends once, with its own reply, and no number leaks" (
+  steps: List<Step>,
+  ending: Ending,
+) {
+  run(steps, ending)
+}
+
+// Generated lists are short, and seldom get as far as reusing a number.
+test "the same holds of a long, busy connection" (seed: u64, ending: Ending) {
+  var rng = random.new(seed)
+  run(List.filled_by(400, _ => random_step(edit rng)), ending)
+}
+
+fn random_step(edit rng: random.Rng) -> Step {
+  if rng.below(12) == 0 { return :pass_second }
+  pick = Pick.of(u8(rng.below(3))) else panic("it's below 3")
+  action: Action = match rng.below(16) {
+    0..=2 => :call
+    3 => :cancel(pick)
+    4..=6 => :report(pick)
+    7 => :answer(pick)
+    8 => :reject(pick)
+    9 => :stop(pick)
+    10 => :advance
+    else => :receive
+  }
+
+  if rng.below(2) == 0 { :left(action) } else { :right(action) }
+}
