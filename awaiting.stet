@@ -73,7 +73,6 @@ Violation is Shown {
 // One end of a connection. It's unique, since a copy would give out the same numbers again.
 pub unique type Endpoint<Request: Owned, Answer: Owned, Progress: Owned, Failure: Owned> {
   pub readonly is_connected: Bool,
-  range: NumberRange,
   outgoing: Outgoing,
   incoming: Incoming,
   outbox: Deque<Message<Request, Answer, Progress, Failure>>,
@@ -84,7 +83,6 @@ pub unique type Endpoint<Request: Owned, Answer: Owned, Progress: Owned, Failure
 pub fn Endpoint.new(range: NumberRange) -> Endpoint<Request, Answer, Progress, Failure> {
   Endpoint {
     is_connected: true,
-    range,
     outgoing: Outgoing(range),
     incoming: Incoming(),
     outbox: Deque(),
@@ -103,12 +101,12 @@ pub fn Endpoint.next_event(edit self) -> Event<Request, Answer, Progress, Failur
 }
 
 // Returns when `advance` next has to be called, or none if no call is waiting.
-pub fn Endpoint.next_deadline(self) -> MonotonicTime? { (try @outgoing.earliest()).1 }
+pub fn Endpoint.next_deadline(self) -> MonotonicTime? { (try @outgoing.earliest()).0 }
 
 // Times out each call whose deadline is at or before now, earliest first. As with `cancel`, the
 // peer is asked to stop, and the call's number is held back.
 pub fn Endpoint.advance(edit self, now: MonotonicTime) {
-  while @outgoing.earliest() is some((call, deadline)) and deadline <= now {
+  while @outgoing.earliest() is some((deadline, call)) and deadline <= now {
     _ = @abandon(call, :timed_out)
   }
 }
@@ -179,7 +177,7 @@ pub fn Endpoint.stop(edit self, job: Job) -> ignorable Bool {
 // Says that the connection has ended for good. Each waiting call ends as disconnected, each job is
 // over, and unsent messages are dropped. Events are kept, so go on taking those.
 pub fn Endpoint.disconnect(edit self) {
-  while @outgoing.earliest() is some((call, _)) { _ = @abandon(call, :disconnected) }
+  while @outgoing.earliest() is some((_, call)) { _ = @abandon(call, :disconnected) }
   for job in @incoming.finish_all() { @events.push_back(:unwanted(job)) }
   @outbox.clear()
   @is_connected = false
@@ -206,7 +204,7 @@ pub fn Endpoint.receive(
 
 fn Endpoint.receive_request(edit self, number: Number, take request: Request) fails Violation {
   // The range is what limits the number of jobs that a peer can make this end keep.
-  if not @range.has(number) { fail :out_of_range(number) }
+  if not @outgoing.range().has(number) { fail :out_of_range(number) }
   job = @incoming.start(number) else fail :number_in_use(number)
   @events.push_back(:requested(job, request))
 }

@@ -1,4 +1,5 @@
-// The calls that this end has made, and the numbers that they hold. Payloads never come here.
+// The calls that this end has made, the numbers that they hold, and their deadlines. Payloads never
+// come here.
 import sorted { SortedMap }
 import ./numbers { Number, NumberRange, Pool }
 
@@ -6,23 +7,26 @@ import ./numbers { Number, NumberRange, Pool }
 // never refers to a later one. Use it only with the endpoint that it came from.
 pub type Call { pub readonly serial: Size, pub readonly number: Number }
 
-pub Call is Equal
+// Calls are ordered by when they were made.
+pub Call is Equal, Ordered
 
 // A call times out once it has gone for `idle` with no report of progress, or has run for `total`
 // whatever was reported. The second is its hard deadline.
 pub data Timeouts { idle: Duration, total: Duration }
 
-type Wait { call: Call, idle: Duration, deadline: MonotonicTime, hard_deadline: MonotonicTime }
+pub data Wait { call: Call, idle: Duration, deadline: MonotonicTime, hard_deadline: MonotonicTime }
+
+pub fn Wait.new(call: Call, timeouts: Timeouts, now: MonotonicTime) -> Wait {
+  hard_deadline = now + timeouts.total
+  deadline = min(now + timeouts.idle, hard_deadline)
+  Wait { call, idle: timeouts.idle, deadline, hard_deadline }
+}
 
 // Returns the wait as a report of progress leaves it. A report never brings the deadline closer,
 // even if now is earlier than a time that was given before.
-fn Wait.extended(self, now: MonotonicTime) -> Wait {
+pub fn Wait.extended(self, now: MonotonicTime) -> Wait {
   Wait { ..self, deadline: min(max(@deadline, now + @idle), @hard_deadline) }
 }
-
-// The serial makes each key different, and puts calls with the same deadline in the order that they
-// were made.
-fn Wait.key(self) -> (MonotonicTime, Int) { (@deadline, @call.serial) }
 
 // An abandoned call has ended for its caller, but the peer may still reply to it.
 type Holder = waiting(Wait) | abandoned
@@ -30,65 +34,120 @@ type Holder = waiting(Wait) | abandoned
 pub type Outgoing {
   pool: Pool,
   held: Map<Number, Holder>,
-  by_deadline: SortedMap<(MonotonicTime, Int), Call>,
+  by_deadline: SortedMap<(MonotonicTime, Call), ()>,
   pub readonly next_serial: Size,
 }
   claim every number: Number { @held.has(number) == @pool.is_taken(number) }
   claim every number, holder in @held {
     if holder is :waiting(wait) {
-      wait.call.number == number and wait.call.serial < @next_serial
+      wait.call.number == number
+        and wait.call.serial < @next_serial
+        and wait.deadline <= wait.hard_deadline
     }
   }
 
+  // The index has each waiting call under its deadline, and nothing else.
+  claim @by_deadline.is_valid()
+  claim every _, holder in @held {
+    if holder is :waiting(wait) { @by_deadline.has((wait.deadline, wait.call)) }
+  }
+  claim every entry in @by_deadline.entries() {
+    @held.get(entry.key.1.number) is some(:waiting(wait))
+      and (wait.deadline, wait.call) == entry.key
+  }
+
 pub fn Outgoing.new(range: NumberRange) -> Outgoing {
+  claim result.range() == range and result.next_serial == 0
+  claim every number: Number { not result.holds(number) }
+
   Outgoing { pool: Pool(range), held: Map(), by_deadline: SortedMap.new(), next_serial: 0 }
 }
+
+pub fn Outgoing.range(self) -> NumberRange { @pool.range }
 
 // Whether a reply with this number could still arrive.
 pub fn Outgoing.holds(self, number: Number) -> Bool { @held.has(number) }
 
-fn Outgoing.wait_of(self, number: Number) -> Wait? {
+pub fn Outgoing.wait_on(self, number: Number) -> Wait? {
   if @held.get(number) is some(:waiting(wait)) { wait } else { none }
 }
 
-pub fn Outgoing.is_waiting(self, call: Call) -> Bool { @wait_of(call.number)?.call == call }
+pub fn Outgoing.is_waiting(self, call: Call) -> Bool { @wait_on(call.number)?.call == call }
 
-// Returns the waiting call that will time out first, and when.
-pub fn Outgoing.earliest(self) -> (Call, MonotonicTime)? {
-  entry = try @by_deadline.first()
-  (entry.value, entry.key.0)
+pub fn Outgoing.is_full(self) -> Bool {
+  claim result == every number: Number {
+    if @range().has(number) { @holds(number) }
+  }
+
+  @pool.is_exhausted()
 }
 
-pub fn Outgoing.is_full(self) -> Bool { @pool.is_exhausted() }
+// Returns the earliest deadline of any waiting call, and that call.
+pub fn Outgoing.earliest(self) -> (MonotonicTime, Call)? {
+  claim if result is some((deadline, call)) {
+    @is_waiting(call) and @wait_on(call.number)?.deadline == deadline
+  }
+
+  claim every number: Number {
+    if @wait_on(number) is some(wait) {
+      result is some((deadline, _)) and deadline <= wait.deadline
+    }
+  }
+
+  (try @by_deadline.first()).key
+}
 
 // Numbers a new call, or returns none if every number is held.
 pub fn Outgoing.start(edit self, timeouts: Timeouts, now: MonotonicTime) -> Call? {
+  claim (result is none) == (old self).is_full()
+  claim match result {
+    none => identical(self, old self)
+    some(call) => call.serial == old @next_serial
+      and @next_serial == call.serial + 1
+      and @range().has(call.number)
+      and not (old self).holds(call.number)
+      and @wait_on(call.number) == Wait(call, timeouts, now)
+      and @differs_only_at(call.number, old self)
+  }
+
   call = Call { serial: @next_serial, number: try @pool.acquire() }
   @next_serial += 1
-  hard_deadline = now + timeouts.total
-  deadline = min(now + timeouts.idle, hard_deadline)
-  wait = Wait { call, idle: timeouts.idle, deadline, hard_deadline }
+  wait = Wait(call, timeouts, now)
   @held[call.number] = :waiting(wait)
-  _ = @by_deadline.put(wait.key(), call)
+  _ = @by_deadline.put((wait.deadline, call), ())
   call
 }
 
 // Extends the deadline of the call that has this number, and returns the call. Returns none if no
 // call is waiting on that number.
 pub fn Outgoing.extend(edit self, number: Number, now: MonotonicTime) -> Call? {
-  wait = try @wait_of(number)
+  claim result == (old self).wait_on(number)?.call
+  claim @wait_on(number) == (old self).wait_on(number)?.extended(now)
+  claim @holds(number) == (old self).holds(number)
+  claim @differs_only_at(number, old self) and @next_serial == old @next_serial
+
+  wait = try @wait_on(number)
   extended = wait.extended(now)
   @held[number] = :waiting(extended)
-  _ = @by_deadline.remove(wait.key())
-  _ = @by_deadline.put(extended.key(), wait.call)
+  _ = @by_deadline.remove((wait.deadline, wait.call))
+  _ = @by_deadline.put((extended.deadline, wait.call), ())
   wait.call
 }
 
 // Ends a call, but holds its number back. Returns false if the call had already ended.
 pub fn Outgoing.abandon(edit self, call: Call) -> Bool {
-  wait = @wait_of(call.number) else return false
+  claim result == (old self).is_waiting(call)
+  claim if result {
+    @holds(call.number) and @wait_on(call.number) is none
+  } else {
+    identical(self, old self)
+  }
+
+  claim @differs_only_at(call.number, old self) and @next_serial == old @next_serial
+
+  wait = @wait_on(call.number) else return false
   if wait.call != call { return false }
-  _ = @by_deadline.remove(wait.key())
+  _ = @by_deadline.remove((wait.deadline, call))
   @held[call.number] = :abandoned
   true
 }
@@ -98,8 +157,19 @@ pub fn Outgoing.abandon(edit self, call: Call) -> Bool {
 pub fn Outgoing.finish(edit self, number: Number) -> Call? {
   proved require @holds(number)
 
+  claim result == (old self).wait_on(number)?.call and not @holds(number)
+  claim @differs_only_at(number, old self) and @next_serial == old @next_serial
+
   @pool.release(number)
   some(:waiting(wait)) = @held.swap_remove(number) else return none
-  _ = @by_deadline.remove(wait.key())
+  _ = @by_deadline.remove((wait.deadline, wait.call))
   wait.call
+}
+
+pub spec fn Outgoing.differs_only_at(self, changed: Number, before: Outgoing) -> Bool {
+  @range() == before.range() and every number: Number {
+    if number != changed {
+      @holds(number) == before.holds(number) and @wait_on(number) == before.wait_on(number)
+    }
+  }
 }
