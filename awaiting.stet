@@ -77,7 +77,18 @@ pub unique type Endpoint<Request: Owned, Answer: Owned, Progress: Owned, Failure
   incoming: Incoming,
   outbox: Deque<Message<Request, Answer, Progress, Failure>>,
   events: Deque<Event<Request, Answer, Progress, Failure>>,
+  // These are only for the claims: what `call` has returned, and whose endings `next_event` has.
+  made: ProofOnly<List<Call>>,
+  reported: ProofOnly<List<Call>>,
 }
+  // A call that was made is either waiting or has ended exactly once, and no other call is either.
+  claim every call: Call {
+    @endings(call) + Int(@is_waiting(call)) == Int(@was_made(call))
+  }
+  claim every call in @made { call.serial < @outgoing.next_serial }
+  claim if not @is_connected {
+    every call: Call { not @is_waiting(call) }
+  }
 
 // Both ends have to use the same range. Its size is the most calls that each can have open at once.
 pub fn Endpoint.new(range: NumberRange) -> Endpoint<Request, Answer, Progress, Failure> {
@@ -87,6 +98,8 @@ pub fn Endpoint.new(range: NumberRange) -> Endpoint<Request, Answer, Progress, F
     incoming: Incoming(),
     outbox: Deque(),
     events: Deque(),
+    made: proof_only([]),
+    reported: proof_only([]),
   }
 }
 
@@ -97,7 +110,13 @@ pub fn Endpoint.next_message(edit self) -> Message<Request, Answer, Progress, Fa
 
 // Returns the oldest event that hasn't been returned yet.
 pub fn Endpoint.next_event(edit self) -> Event<Request, Answer, Progress, Failure>? {
-  @events.pop_front()
+  claim (result is none) == (old @events).is_empty()
+  claim @reported
+    == if result is some(:ended(call, _)) { old @reported + [call] } else { old @reported }
+
+  event = try @events.pop_front()
+  if event is :ended(call, _) { @reported = proof_only(@reported + [call]) }
+  event
 }
 
 // Returns when `advance` next has to be called, or none if no call is waiting.
@@ -112,7 +131,14 @@ pub fn Endpoint.advance(edit self, now: MonotonicTime) {
 }
 
 // Whether `call` would succeed.
-pub fn Endpoint.can_call(self) -> Bool { @is_connected and not @outgoing.is_full() }
+pub fn Endpoint.can_call(self) -> Bool {
+  claim result
+    == (@is_connected and not every number: Number {
+      if @outgoing.range().has(number) { @holds(number) }
+    })
+
+  @is_connected and not @outgoing.is_full()
+}
 
 // Whether a call has yet to end.
 pub fn Endpoint.is_waiting(self, call: Call) -> Bool { @outgoing.is_waiting(call) }
@@ -124,8 +150,18 @@ pub fn Endpoint.call(
   timeouts: Timeouts,
   now: MonotonicTime,
 ) -> Call fails Refusal {
+  claim succeeds == (old self).can_call()
+  claim if succeeds {
+    @made == old @made + [result] and not (old self).was_made(result)
+  } else {
+    identical(self, old self)
+  }
+
+  claim if succeeds { @is_waiting(result) and not (old self).holds(result.number) }
+
   if not @is_connected { fail :disconnected }
   call = @outgoing.start(timeouts, now) else fail :no_free_number
+  @made = proof_only(@made + [call])
   @outbox.push_back(:request(call.number, request))
   call
 }
@@ -177,6 +213,8 @@ pub fn Endpoint.stop(edit self, job: Job) -> ignorable Bool {
 // Says that the connection has ended for good. Each waiting call ends as disconnected, each job is
 // over, and unsent messages are dropped. Events are kept, so go on taking those.
 pub fn Endpoint.disconnect(edit self) {
+  claim not @is_connected
+
   while @outgoing.earliest() is some((_, call)) { _ = @abandon(call, :disconnected) }
   for job in @incoming.finish_all() { @events.push_back(:unwanted(job)) }
   @outbox.clear()
@@ -226,3 +264,15 @@ fn Endpoint.receive_last_reply(edit self, number: Number, take outcome: Outcome<
   if not @outgoing.holds(number) { fail :unexpected_reply(number) }
   if @outgoing.finish(number) is some(call) { @events.push_back(:ended(call, outcome)) }
 }
+
+// The claims above are written in these terms, which are never compiled.
+
+pub spec fn Endpoint.was_made(self, call: Call) -> Bool { @made.has(call) }
+
+// Counts a call's `:ended` events, whether `next_event` has returned them or has yet to.
+pub spec fn Endpoint.endings(self, call: Call) -> Int {
+  @reported.count_of(call) + @events.count(event => event is :ended(ended, _) and ended == call)
+}
+
+// Whether a number belongs to a call, waiting or abandoned, whose last reply has yet to arrive.
+pub spec fn Endpoint.holds(self, number: Number) -> Bool { @outgoing.holds(number) }
