@@ -5,9 +5,11 @@
 
 pub module
 
+must only panic explicitly
+
 import ./incoming { Incoming }
 import ./numbers
-import ./outgoing { Outgoing }
+import ./outgoing { Outgoing, Wait }
 
 pub type Number = numbers.Number
 pub type NumberRange = numbers.NumberRange
@@ -90,6 +92,16 @@ pub unique type Endpoint<Request: Owned, Answer: Owned, Progress: Owned, Failure
     every call: Call { not @is_waiting(call) }
   }
 
+  // A waiting call's hard deadline never moves, and its deadline never comes closer.
+  claim every pub method {
+    every call: Call {
+      if (old self).wait_of(call) is some(before) and @wait_of(call) is some(after) {
+        before.deadline <= after.deadline <= after.hard_deadline
+          and after.hard_deadline == before.hard_deadline
+      }
+    }
+  }
+
 // Both ends have to use the same range. Its size is the most calls that each can have open at once.
 pub fn Endpoint.new(range: NumberRange) -> Endpoint<Request, Answer, Progress, Failure> {
   Endpoint {
@@ -120,12 +132,24 @@ pub fn Endpoint.next_event(edit self) -> Event<Request, Answer, Progress, Failur
 }
 
 // Returns when `advance` next has to be called, or none if no call is waiting.
-pub fn Endpoint.next_deadline(self) -> MonotonicTime? { (try @outgoing.earliest()).0 }
+pub fn Endpoint.next_deadline(self) -> MonotonicTime? {
+  claim every call: Call {
+    if @wait_of(call) is some(wait) { result is some(deadline) and deadline <= wait.deadline }
+  }
+
+  (try @outgoing.earliest()).0
+}
 
 // Times out each call whose deadline is at or before now, earliest first. As with `cancel`, the
 // peer is asked to stop, and the call's number is held back.
 pub fn Endpoint.advance(edit self, now: MonotonicTime) {
+  claim terminates
+  claim every number: Number { @outgoing.wait_on(number) == (old self).wait_at(number, now) }
+
   while @outgoing.earliest() is some((deadline, call)) and deadline <= now {
+    decreases @outgoing.waiting_count()
+    invariant every number: Number { @wait_at(number, now) == (old self).wait_at(number, now) }
+
     _ = @abandon(call, :timed_out)
   }
 }
@@ -157,7 +181,13 @@ pub fn Endpoint.call(
     identical(self, old self)
   }
 
-  claim if succeeds { @is_waiting(result) and not (old self).holds(result.number) }
+  claim if succeeds { not (old self).holds(result.number) }
+  claim if succeeds {
+    @wait_of(result) is some(wait)
+      and wait.idle == timeouts.idle
+      and wait.hard_deadline == now + timeouts.total
+      and wait.deadline == now + min(timeouts.idle, timeouts.total)
+  }
 
   if not @is_connected { fail :disconnected }
   call = @outgoing.start(timeouts, now) else fail :no_free_number
@@ -213,9 +243,15 @@ pub fn Endpoint.stop(edit self, job: Job) -> ignorable Bool {
 // Says that the connection has ended for good. Each waiting call ends as disconnected, each job is
 // over, and unsent messages are dropped. Events are kept, so go on taking those.
 pub fn Endpoint.disconnect(edit self) {
+  claim terminates
   claim not @is_connected
 
-  while @outgoing.earliest() is some((_, call)) { _ = @abandon(call, :disconnected) }
+  while @outgoing.earliest() is some((_, call)) {
+    decreases @outgoing.waiting_count()
+
+    _ = @abandon(call, :disconnected)
+  }
+
   for job in @incoming.finish_all() { @events.push_back(:unwanted(job)) }
   @outbox.clear()
   @is_connected = false
@@ -228,6 +264,19 @@ pub fn Endpoint.receive(
   take message: Message<Request, Answer, Progress, Failure>,
   now: MonotonicTime,
 ) fails Violation {
+  // A call goes on waiting unless it's overdue or this is its last reply, and only its own progress
+  // extends it.
+  claim every number: Number {
+    @outgoing.wait_on(number)
+      == if (old message).is_last_reply_to(number) {
+        none
+      } else if (old message) is :progress(about, _) and about == number {
+        (old self).wait_at(number, now)?.extended(now)
+      } else {
+        (old self).wait_at(number, now)
+      }
+  }
+
   if not @is_connected { return }
   @advance(now)
   match take message {
@@ -276,3 +325,16 @@ pub spec fn Endpoint.endings(self, call: Call) -> Int {
 
 // Whether a number belongs to a call, waiting or abandoned, whose last reply has yet to arrive.
 pub spec fn Endpoint.holds(self, number: Number) -> Bool { @outgoing.holds(number) }
+
+spec fn Endpoint.wait_of(self, call: Call) -> Wait? {
+  if @is_waiting(call) { @outgoing.wait_on(call.number) } else { none }
+}
+
+// The wait on a number, unless it's overdue by now.
+spec fn Endpoint.wait_at(self, number: Number, now: MonotonicTime) -> Wait? {
+  if @outgoing.wait_on(number) is some(wait) and now < wait.deadline { wait } else { none }
+}
+
+pub spec fn Message.is_last_reply_to(self, number: Number) -> Bool {
+  self is :answer(about, _) | :failure(about, _) | :stopped(about) and about == number
+}

@@ -74,6 +74,8 @@ pub fn Outgoing.wait_on(self, number: Number) -> Wait? {
 
 pub fn Outgoing.is_waiting(self, call: Call) -> Bool { @wait_on(call.number)?.call == call }
 
+pub spec fn Outgoing.waiting_count(self) -> Int { @by_deadline.size }
+
 pub fn Outgoing.is_full(self) -> Bool {
   claim result == every number: Number {
     if @range().has(number) { @holds(number) }
@@ -137,6 +139,7 @@ pub fn Outgoing.extend(edit self, number: Number, now: MonotonicTime) -> Call? {
 // Ends a call, but holds its number back. Returns false if the call had already ended.
 pub fn Outgoing.abandon(edit self, call: Call) -> Bool {
   claim result == (old self).is_waiting(call)
+  claim @waiting_count() == (old self).waiting_count() - Int(result)
   claim if result {
     @holds(call.number) and @wait_on(call.number) is none
   } else {

@@ -1,4 +1,3 @@
-import awaiting
 import ./helpers { endpoint_with, events_of, fixed, messages_of, start }
 
 test "replies find their calls in any order" {

@@ -1,4 +1,3 @@
-import awaiting
 import ./helpers { endpoint_with, events_of, fixed, job_from_peer, messages_of, start }
 
 test "a canceled call ends at once, and holds its number until any last reply" {

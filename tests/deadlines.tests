@@ -1,4 +1,3 @@
-import awaiting
 import ./helpers { TestEvent, endpoint_with, events_of, fixed, messages_of, start }
 
 test "a call times out at its deadline, and holds its number until the peer confirms" {
