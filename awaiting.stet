@@ -102,6 +102,20 @@ pub unique type Endpoint<Request: Owned, Answer: Owned, Progress: Owned, Failure
     }
   }
 
+  // Only a message from the peer can free a number.
+  claim every pub method except [receive] {
+    every number: Number {
+      if (old self).holds(number) { @holds(number) }
+    }
+  }
+
+  // A job that's over stays over, even once the peer has used its number again.
+  claim every pub method {
+    every job: Job {
+      if (old @incoming).is_over(job) { @incoming.is_over(job) }
+    }
+  }
+
 // Both ends have to use the same range. Its size is the most calls that each can have open at once.
 pub fn Endpoint.new(range: NumberRange) -> Endpoint<Request, Answer, Progress, Failure> {
   Endpoint {
@@ -198,7 +212,16 @@ pub fn Endpoint.call(
 
 // Ends a call as canceled, and asks the peer to stop. Its number is held back until the peer's last
 // reply arrives. Returns false, and does nothing, if the call has already ended.
-pub fn Endpoint.cancel(edit self, call: Call) -> ignorable Bool { @abandon(call, :canceled) }
+pub fn Endpoint.cancel(edit self, call: Call) -> ignorable Bool {
+  claim result == (old self).is_waiting(call)
+  claim if result {
+    @events.last() is some(:ended(ended, :canceled)) and ended == call
+  } else {
+    identical(self, old self)
+  }
+
+  @abandon(call, :canceled)
+}
 
 fn Endpoint.abandon(edit self, call: Call, take outcome: Outcome<Answer, Failure>) -> Bool {
   if not @outgoing.abandon(call) { return false }
@@ -220,6 +243,9 @@ pub fn Endpoint.report(edit self, job: Job, take progress: Progress) -> ignorabl
 
 // Finishes a job with an answer. Returns false, and sends nothing, if the job is already over.
 pub fn Endpoint.answer(edit self, job: Job, take answer: Answer) -> ignorable Bool {
+  claim result == (old @incoming).is_open(job)
+  claim if result { @incoming.is_over(job) } else { identical(self, old self) }
+
   if not @incoming.finish(job) { return false }
   @outbox.push_back(:answer(job.number, answer))
   true
@@ -227,6 +253,9 @@ pub fn Endpoint.answer(edit self, job: Job, take answer: Answer) -> ignorable Bo
 
 // Finishes a job with a failure. Returns false, and sends nothing, if the job is already over.
 pub fn Endpoint.reject(edit self, job: Job, take failure: Failure) -> ignorable Bool {
+  claim result == (old @incoming).is_open(job)
+  claim if result { @incoming.is_over(job) } else { identical(self, old self) }
+
   if not @incoming.finish(job) { return false }
   @outbox.push_back(:failure(job.number, failure))
   true
@@ -235,6 +264,9 @@ pub fn Endpoint.reject(edit self, job: Job, take failure: Failure) -> ignorable 
 // Finishes a job with no result, which confirms a cancellation. If the peer was still waiting, its
 // call ends as canceled. Returns false, and sends nothing, if the job is already over.
 pub fn Endpoint.stop(edit self, job: Job) -> ignorable Bool {
+  claim result == (old @incoming).is_open(job)
+  claim if result { @incoming.is_over(job) } else { identical(self, old self) }
+
   if not @incoming.finish(job) { return false }
   @outbox.push_back(:stopped(job.number))
   true
@@ -264,6 +296,28 @@ pub fn Endpoint.receive(
   take message: Message<Request, Answer, Progress, Failure>,
   now: MonotonicTime,
 ) fails Violation {
+  // A last reply frees its number, and nothing else does.
+  claim every number: Number {
+    @holds(number)
+      == ((old self).holds(number)
+        and not (@is_connected and (old message).is_last_reply_to(number)))
+  }
+
+  // An answer or a failure that's in time goes, unchanged, to the call that has its number.
+  claim if (old message) is :answer(number, sent)
+      and (old self).wait_at(number, now) is some(wait) {
+    @events.last() is some(:ended(call, :answered(given)))
+      and call == wait.call
+      and identical(given, sent)
+  }
+
+  claim if (old message) is :failure(number, sent)
+      and (old self).wait_at(number, now) is some(wait) {
+    @events.last() is some(:ended(call, :failed(given)))
+      and call == wait.call
+      and identical(given, sent)
+  }
+
   // A call goes on waiting unless it's overdue or this is its last reply, and only its own progress
   // extends it.
   claim every number: Number {

@@ -55,3 +55,8 @@ pub fn Incoming.finish_all(edit self) -> List<Job> {
   @open.clear()
   wanted.sorted_by(job => job.serial)
 }
+
+// Whether a job can never be open again.
+pub spec fn Incoming.is_over(self, job: Job) -> Bool {
+  job.serial < @next_serial and not @is_open(job)
+}
