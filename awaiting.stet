@@ -159,6 +159,7 @@ pub fn Endpoint.next_deadline(self) -> MonotonicTime? {
 pub fn Endpoint.advance(edit self, now: MonotonicTime) {
   claim terminates
   claim every number: Number { @outgoing.wait_on(number) == (old self).wait_at(number, now) }
+  claim @added_only_cancels(old self)
 
   while @outgoing.earliest() is some((deadline, call)) and deadline <= now {
     decreases @outgoing.waiting_count()
@@ -296,6 +297,9 @@ pub fn Endpoint.receive(
   take message: Message<Request, Answer, Progress, Failure>,
   now: MonotonicTime,
 ) fails Violation {
+  claim fails == (@is_connected and (old self).is_violated_by(old message))
+  claim @added_only_cancels(old self)
+
   // A last reply frees its number, and nothing else does.
   claim every number: Number {
     @holds(number)
@@ -391,4 +395,46 @@ spec fn Endpoint.wait_at(self, number: Number, now: MonotonicTime) -> Wait? {
 
 pub spec fn Message.is_last_reply_to(self, number: Number) -> Bool {
   self is :answer(about, _) | :failure(about, _) | :stopped(about) and about == number
+}
+
+pub spec fn Message.is_reply_to(self, number: Number) -> Bool {
+  @is_last_reply_to(number) or (self is :progress(about, _) and about == number)
+}
+
+// Whether this end has a job with the number, and so may still reply with it.
+pub spec fn Endpoint.owes(self, number: Number) -> Bool { @incoming.owes(number) }
+
+internal spec fn Endpoint.is_violated_by(
+  self,
+  message: Message<Request, Answer, Progress, Failure>,
+) -> Bool {
+  match message {
+    :request(number, _) => @owes(number) or not @range().has(number)
+    :cancel(_) => false
+    :progress(number, _) | :answer(number, _) | :failure(number, _) | :stopped(number) =>
+      not @holds(number)
+  }
+}
+
+internal spec fn Endpoint.range(self) -> NumberRange { @outgoing.range() }
+
+internal spec fn Endpoint.unsent_requests(self, number: Number) -> Int {
+  @outbox.count(message => message is :request(about, _) and about == number)
+}
+
+internal spec fn Endpoint.unsent_replies(
+  self,
+  number: Number,
+) -> [Message<Request, Answer, Progress, Failure>] {
+  @outbox.items().filter(message => message.is_reply_to(number))
+}
+
+spec fn Endpoint.added_only_cancels(
+  self,
+  before: Endpoint<Request, Answer, Progress, Failure>,
+) -> Bool {
+  every number: Number {
+    @unsent_requests(number) == before.unsent_requests(number)
+      and identical(@unsent_replies(number), before.unsent_replies(number))
+  }
 }
