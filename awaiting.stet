@@ -7,6 +7,8 @@ pub module
 
 must only panic explicitly
 
+import bytes { Bytes }
+import json { Json }
 import ./incoming { Incoming }
 import ./numbers
 import ./outgoing { Outgoing, Wait }
@@ -28,6 +30,9 @@ pub type Message<Request, Answer, Progress, Failure> =
   | answer(Number, Answer)
   | failure(Number, Failure)
   | stopped(Number)
+
+pub Message<Request: Json, Answer: Json, Progress: Json, Failure: Json> is Json
+pub Message<Request: Bytes<For>, Answer: Bytes<For>, Progress: Bytes<For>, Failure: Bytes<For>> is Bytes
 
 // How a call ended. After the last three, the peer may or may not have done the work.
 pub type Outcome<Answer, Failure> =
