@@ -1,3 +1,4 @@
+import awaiting { Endpoint, NumberRange }
 import ./helpers { endpoint_with, events_of, fixed, messages_of, start }
 
 test "replies find their calls in any order" {
@@ -34,4 +35,17 @@ test "a second reply is a violation, and doesn't end the call again" {
     1
   )
   expect events_of(edit endpoint) == [:ended(call, :answered(42))]
+}
+
+unique type Parcel { grams: Int }
+
+test "a payload can be a value that can't be copied, or nothing" {
+  numbers = NumberRange { first: 0, last: 0 }
+  var sender = Endpoint<Parcel, Parcel, (), ()>.new(numbers)
+  var depot = Endpoint<Parcel, Parcel, (), ()>.new(numbers)
+  _ = sender.call(Parcel { grams: 90 }, fixed(1m), start)
+  while sender.next_message() is some(message) { depot.receive(message, start) }
+  if depot.next_event() is some(:requested(job, parcel)) { depot.answer(job, parcel) }
+  while depot.next_message() is some(message) { sender.receive(message, start) }
+  expect sender.next_event() is some(:ended(_, :answered(parcel))) and parcel.grams == 90
 }
