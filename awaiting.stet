@@ -97,6 +97,18 @@ pub unique type Endpoint<Request: Owned, Answer: Owned, Progress: Owned, Failure
     every call: Call { not @is_waiting(call) }
   }
 
+  // A call that has ended stays ended, and only these four methods can end one.
+  claim every pub method {
+    every call: Call { @endings(call) >= (old self).endings(call) }
+  }
+  claim every pub method except [advance, cancel, disconnect, receive] {
+    every call: Call {
+      if (old self).is_waiting(call) { @wait_of(call) == (old self).wait_of(call) }
+    }
+  }
+
+  claim every pub method { @range() == (old self).range() }
+
   // A waiting call's hard deadline never moves, and its deadline never comes closer.
   claim every pub method {
     every call: Call {
@@ -123,6 +135,8 @@ pub unique type Endpoint<Request: Owned, Answer: Owned, Progress: Owned, Failure
 
 // Both ends have to use the same range. Its size is the most calls that each can have open at once.
 pub fn Endpoint.new(range: NumberRange) -> Endpoint<Request, Answer, Progress, Failure> {
+  claim result.is_connected and result.range() == range
+
   Endpoint {
     is_connected: true,
     outgoing: Outgoing(range),
@@ -201,7 +215,10 @@ pub fn Endpoint.call(
     identical(self, old self)
   }
 
-  claim if succeeds { not (old self).holds(result.number) }
+  claim if succeeds {
+    @range().has(result.number) and not (old self).holds(result.number)
+  }
+
   claim if succeeds {
     @wait_of(result) is some(wait)
       and wait.idle == timeouts.idle
@@ -226,6 +243,10 @@ pub fn Endpoint.cancel(edit self, call: Call) -> ignorable Bool {
     identical(self, old self)
   }
 
+  claim every other: Call {
+    other == call or @wait_of(other) == (old self).wait_of(other)
+  }
+
   @abandon(call, :canceled)
 }
 
@@ -242,6 +263,8 @@ pub fn Endpoint.is_wanted(self, job: Job) -> Bool { @incoming.is_wanted(job) }
 // Tells the peer how a job is going, which extends its call's deadline. Returns false, and sends
 // nothing, if the job is over or unwanted.
 pub fn Endpoint.report(edit self, job: Job, take progress: Progress) -> ignorable Bool {
+  claim if (old @incoming).is_over(job) { not result and identical(self, old self) }
+
   if not @is_wanted(job) { return false }
   @outbox.push_back(:progress(job.number, progress))
   true
