@@ -192,7 +192,7 @@ pub fn Endpoint.advance(edit self, now: MonotonicTime) {
 pub fn Endpoint.can_call(self) -> Bool {
   claim result
     == (@is_connected and not every number: Number {
-      if @outgoing.range().has(number) { @holds(number) }
+      if @range().has(number) { @holds(number) }
     })
 
   @is_connected and not @outgoing.is_full()

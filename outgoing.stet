@@ -25,6 +25,11 @@ pub fn Wait.new(call: Call, timeouts: Timeouts, now: MonotonicTime) -> Wait {
 // Returns the wait as a report of progress leaves it. A report never brings the deadline closer,
 // even if now is earlier than a time that was given before.
 pub fn Wait.extended(self, now: MonotonicTime) -> Wait {
+  // A report earns a whole idle timeout, unless the hard deadline comes first, and earns no more.
+  claim result.deadline >= now + @idle or result.deadline == @hard_deadline
+  claim result.deadline <= now + @idle or result.deadline <= @deadline
+  claim result == Wait { ..self, deadline: result.deadline }
+
   Wait { ..self, deadline: min(max(@deadline, now + @idle), @hard_deadline) }
 }
 
