@@ -1,2 +1,97 @@
 # awaiting
-Matches replies to calls in both directions over one connection.
+Matches replies to calls in both directions over one connection, with progress reports, deadlines, cancellation and safe reuse of a small range of numbers.
+
+Each end of the connection has an `Endpoint`, which does no input or output. You give it your calls, the messages that arrive and the time. It gives you messages to send, and one outcome for each call: answered, failed, canceled, timed out or disconnected.
+
+## Using it
+Add the package with `stet add PATH/TO/THIS/FOLDER local/awaiting`. This program prints `progress: 50%` and then `answer: 5`.
+
+```stet
+import local/awaiting { Endpoint, NumberRange, Timeouts }
+
+// These are your own types for a request, an answer, a report of progress and a failure.
+type Link = Endpoint<Text, Int, u8, Text>
+
+// This stands in for a connection. A message can be written as JSON or bytes if its payloads can.
+fn deliver(edit sender: Link, edit receiver: Link) {
+  while sender.next_message() is some(message) {
+    receiver.receive(message, Clock.monotonic()) catch violation {
+      Log.line("{violation}")
+      receiver.disconnect()
+    }
+  }
+}
+
+fn handle_events(edit link: Link) {
+  while link.next_event() is some(event) {
+    match event {
+      :requested(job, word) => {
+        link.report(job, 50)
+        link.answer(job, word.size)
+      }
+      :unwanted(job) => link.stop(job)
+      :progressed(_, percent) => Console.print("progress: {percent}%")
+      :ended(_, :answered(size)) => Console.print("answer: {size}")
+      :ended(call, outcome) => Console.print("call {call.serial}: {outcome.name}")
+    }
+  }
+}
+
+fn main() {
+  numbers = NumberRange { first: 1, last: 255 }
+  var client = Link.new(numbers), server = Link.new(numbers)
+
+  // This times out after 5 seconds with no progress, and after a minute whatever happens.
+  call = client.call("hello", Timeouts { idle: 5s, total: 1m }, Clock.monotonic())
+
+  while client.is_waiting(call) {
+    deliver(edit client, edit server)
+    handle_events(edit server)
+    deliver(edit server, edit client)
+    client.advance(Clock.monotonic())
+    handle_events(edit client)
+  }
+}
+```
+
+With a real connection, wait for a message or for `next_deadline()`, whichever comes first, and call `receive` or `advance`. Then take all the events and all the messages. demo/main.stet has calls in both directions, sends them as JSON, and shows all five outcomes.
+
+| Method | What it does |
+|-|-|
+| `call(request, timeouts, now)` | Starts a call, and returns a `Call`, which can be a Map's key. It fails if every number is in use or the connection has ended, which `can_call()` tells you first. |
+| `cancel(call)` | Ends a call at once, and asks the peer to stop. |
+| `report(job, progress)` | Reports progress on a `Job`, which is one of the peer's calls. That restarts its idle timeout. |
+| `answer(job, answer)`, `reject(job, failure)`, `stop(job)` | Finish a job. If the peer's call is still waiting, it ends as answered, failed or canceled. |
+| `is_waiting(call)`, `is_wanted(job)` | Say whether a call has yet to end, and whether a job is still worth working on. |
+| `receive(message, now)` | Times out the calls that are due, and then takes in a message. If the message breaks the protocol, it's dropped and this fails with a `Violation`. |
+| `advance(now)`, `next_deadline()` | Time out the calls that are due, and say when the next one is. |
+| `disconnect()` | Ends every call and job, and drops unsent messages. Later messages are ignored. |
+| `next_message()`, `next_event()` | Return what to send and what has happened, oldest first. Both queues grow until you take from them. |
+
+`cancel`, `report`, `answer`, `reject` and `stop` return false, and do nothing, if the call or job is already over. A step takes time logarithmic in the number of waiting calls, for each call that it touches. Memory depends on how many calls were open at once, and not on the size of the range.
+
+## What it needs from you
+- **A connection that delivers each message once and in order,** or breaks. Send messages in the order that `next_message` returns them.
+- **The same range at both ends.** Numbers are u32s. Each direction has the whole range to itself, so its size also limits how many jobs the peer can open.
+- **Finish every job, even an unwanted one.** A call that's canceled or times out ends at once, but its number is held until the peer finishes the job. A late answer frees the number and is dropped, so the work may have been done.
+- **A new Endpoint for each connection.** Use a `Call` or a `Job` only with the Endpoint that it came from. Nothing checks this, and another Endpoint could take it for one of its own.
+
+## What's proved
+Whatever you and the peer do:
+- Every call is either still waiting or has exactly one `:ended` event. None is waiting after `disconnect`.
+- Progress never moves a call's deadline past its hard deadline, or brings it closer. `advance` and `receive` end every call whose deadline has come. Only `cancel`, `disconnect` or a last reply ends one sooner.
+- An answer or a failure that's in time goes, unchanged, to the call that has its number.
+- A new call never gets a number that's held, and only a last reply from the peer frees one. A call is refused only if every number is held or the connection has ended.
+- Canceling a call that has ended, or replying to a job that you've finished, changes nothing, even once its number has been reused.
+
+And of two connected Endpoints, whatever their users do and however late messages arrive (proved.stet):
+- A number is held exactly while a reply with it could still arrive. So it's neither reused too soon nor leaked.
+- Neither ever reports a violation.
+
+The proofs are checked with Int for each payload, which the package only passes on. Its own code is proved not to panic, apart from the counters of calls and jobs, which stop at 2^56.
+
+## What's only tested
+- That timeouts, disconnects and stopped jobs get the right outcome, the order of events, and what a job's side is told about cancels and disconnects. These are compared with a plain model, under a peer that may send anything.
+- That each payload gets from one end to the right call or job at the other, with two Endpoints calling each other at once.
+- The JSON and the bytes of each message.
+- A million calls open at once, which takes about 3 microseconds a call for both ends together.
