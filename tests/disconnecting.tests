@@ -41,3 +41,23 @@ test "after a disconnect, calls are refused and messages are ignored" {
   endpoint.receive(each(:answer(1, 42), :answer(2, 42), :request(1, "work")), start)
   expect events_of(edit endpoint) == [:ended(call, :disconnected)]
 }
+
+test "an end that isn't told of a disconnect gets what was sent, and times out the rest" {
+  var caller = endpoint_with(2), callee = endpoint_with(2)
+  sent = caller.call("sent", fixed(5s), start)
+  dropped = caller.call("dropped", fixed(5s), start)
+  for message in messages_of(edit caller) { callee.receive(message, start) }
+  [:requested(first, _), :requested(second, _)] = events_of(edit callee) else panic("two were made")
+  callee.answer(first, 1)
+  on_wire = messages_of(edit callee)
+  callee.answer(second, 2)
+  callee.disconnect()
+
+  for message in on_wire + messages_of(edit callee) { caller.receive(message, start) }
+  caller.advance(start + 5s)
+  expect events_of(edit caller) == [:ended(sent, :answered(1)), :ended(dropped, :timed_out)]
+
+  // Nothing will confirm the cancel, so only the answered call's number is free.
+  expect caller.call("unheard", fixed(5s), start + 5s).number == sent.number
+  expect caller.call("refused", fixed(5s), start + 5s) fails :no_free_number
+}

@@ -31,6 +31,7 @@ type Step =
 // The model forgets nothing, and searches all that it has seen.
 type Model {
   now: MonotonicTime = start,
+  is_connected: Bool = true,
   calls: List<ModelCall> = [],
   jobs: List<ModelJob> = [],
   messages: List<TestMessage> = [],
@@ -86,9 +87,12 @@ fn Model.advance(edit self) {
 
 fn Model.disconnect(edit self) {
   for at in @waiting() { @end(at, :disconnected) }
-  for taken in @jobs {
+  for edit taken in @jobs {
     if not taken.is_finished and not taken.is_canceled { @events.push(:unwanted(taken.job)) }
+    taken.is_finished = true
   }
+
+  @is_connected = false
 }
 
 fn Model.last_reply(edit self, number: Number, take outcome: Outcome<Int, Problem>) -> Violation? {
@@ -100,6 +104,7 @@ fn Model.last_reply(edit self, number: Number, take outcome: Outcome<Int, Proble
 
 // Only an endpoint can make a Job, so the model is lent the one that it made, if any.
 fn Model.receive(edit self, message: TestMessage, new_job: Job?) -> Violation? {
+  if not @is_connected { return none }
   @advance()
   match message {
     :request(number, request) => {
@@ -132,7 +137,12 @@ type Trial { endpoint: TestEndpoint, model: Model = Model {}, events: List<TestE
 fn Trial.call(edit self, timeouts: Timeouts) {
   now = @model.now
   is_full = @model.calls.count(made => not made.has_last_reply) == last_number
-  expect @endpoint.can_call() == not is_full
+  expect @endpoint.can_call() == (@model.is_connected and not is_full)
+  if not @model.is_connected {
+    expect @endpoint.call("refused", timeouts, now) fails Refusal.disconnected
+    return
+  }
+
   if is_full {
     expect @endpoint.call("refused", timeouts, now) fails Refusal.no_free_number
     return
@@ -208,6 +218,7 @@ fn Trial.compare_output(edit self) {
 }
 
 fn Trial.compare_state(self) {
+  expect @endpoint.is_connected == @model.is_connected
   expect @endpoint.next_deadline()
     == @model.waiting().first().map(at => @model.calls[at].deadline())
   for made in @model.calls { expect @endpoint.is_waiting(made.call) == not made.has_ended }
@@ -216,20 +227,32 @@ fn Trial.compare_state(self) {
   }
 }
 
-fn run(steps: [Step]) {
-  var trial = Trial { endpoint: endpoint_with(last_number) }
+fn Trial.run_and_disconnect(edit self, steps: [Step]) {
   for step in steps {
-    trial.take_step(step)
-    trial.compare_output()
-    trial.compare_state()
+    @take_step(step)
+    @compare_output()
+    @compare_state()
   }
 
-  trial.endpoint.disconnect()
-  trial.model.disconnect()
-  trial.compare_output()
+  @endpoint.disconnect()
+  @model.disconnect()
+  @compare_output()
+  @compare_state()
 }
 
-test "an endpoint agrees with the model" (steps: List<Step>) { run(steps) }
+// A disconnect isn't a Step, since most of a generated list would then come after one.
+fn run(steps: [Step], after_disconnect: [Step] = []) {
+  var trial = Trial { endpoint: endpoint_with(last_number) }
+  trial.run_and_disconnect(steps)
+  trial.run_and_disconnect(after_disconnect)
+}
+
+test "an endpoint agrees with the model, before and after a disconnect" (
+  steps: List<Step>,
+  after_disconnect: List<Step>,
+) {
+  run(steps, after_disconnect)
+}
 
 // Generated lists are short, so they seldom keep a call alive up to its hard deadline.
 test "an endpoint agrees with the model while progress keeps coming" (seed: u64) {

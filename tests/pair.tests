@@ -99,11 +99,21 @@ fn Side.handle_events(edit self, peer: Side, now: MonotonicTime) {
             expect now >= made.at + timeouts.idle
             made.was_abandoned = true
           }
-          :canceled | :disconnected => {}
+          :canceled => {}
+          :disconnected => expect not @endpoint.is_connected
         }
       }
     }
   }
+}
+
+// What it has already put on the wire can still arrive.
+fn Side.disconnect(edit self, peer: Side, now: MonotonicTime) {
+  @endpoint.disconnect()
+  expect @endpoint.next_message() is none
+  for edit work in @work { work.is_finished = true }
+  @handle_events(peer, now)
+  expect @made.all(made => made.endings == 1)
 }
 
 type Pair { left: Side = Side {}, right: Side = Side {}, now: MonotonicTime = start }
@@ -147,8 +157,8 @@ fn run(steps: [Step], ending: Ending) {
       pair.right.expect_every_number_free(pair.now)
     }
     :disconnect => {
-      pair.left.endpoint.disconnect()
-      pair.right.endpoint.disconnect()
+      pair.left.disconnect(pair.right, pair.now)
+      pair.right.disconnect(pair.left, pair.now)
       pair.take_step(:left(:receive))
       pair.take_step(:right(:receive))
     }
@@ -168,6 +178,36 @@ test "each call ends once, with its own reply, and no number leaks" (
 test "the same holds of a long, busy connection" (seed: u64, ending: Ending) {
   var rng = random.new(seed)
   run(List.filled_by(400, _ => random_step(edit rng)), ending)
+}
+
+// The right end is never told, so it goes on calling, replying and taking what's on the wire.
+fn run_with_left_gone(before: [Step], after: [Step]) {
+  var pair = Pair {}
+  for step in before { pair.take_step(step) }
+  pair.left.disconnect(pair.right, pair.now)
+  on_wire = pair.left.wire.size
+  for step in after {
+    pair.take_step(step)
+    expect pair.left.wire.size <= on_wire
+  }
+
+  pair.now += timeouts.total
+  pair.take_step(:right(:advance))
+  expect pair.right.endpoint.is_connected
+  expect (pair.left.made + pair.right.made).all(made => made.endings == 1)
+}
+
+test "if one end disconnects, the other's calls still end once, with their own replies" (
+  before: List<Step>,
+  after: List<Step>,
+) {
+  run_with_left_gone(before, after)
+}
+
+test "the same holds if one end disconnects from a busy connection" (seed: u64) {
+  var rng = random.new(seed)
+  before = List.filled_by(100, _ => random_step(edit rng))
+  run_with_left_gone(before, List.filled_by(100, _ => random_step(edit rng)))
 }
 
 fn random_step(edit rng: random.Rng) -> Step {
