@@ -170,6 +170,11 @@ pub fn Endpoint.next_deadline(self) -> MonotonicTime? {
     if @wait_of(call) is some(wait) { result is some(deadline) and deadline <= wait.deadline }
   }
 
+  // It's never too early either: some call is really due then.
+  claim if result is some(deadline) {
+    any call: Call { @wait_of(call)?.deadline == deadline }
+  }
+
   (try @outgoing.earliest()).0
 }
 
@@ -179,6 +184,9 @@ pub fn Endpoint.advance(edit self, now: MonotonicTime) {
   claim terminates
   claim every number: Number { @outgoing.wait_on(number) == (old self).wait_at(number, now) }
   claim @added_only_cancels(old self)
+
+  // So a loop that sleeps until the next deadline never spins.
+  claim if @next_deadline() is some(next) { next > now }
 
   while @outgoing.earliest() is some((deadline, call)) and deadline <= now {
     decreases @outgoing.waiting_count()
