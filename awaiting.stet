@@ -185,12 +185,18 @@ pub fn Endpoint.advance(edit self, now: MonotonicTime) {
   claim every number: Number { @outgoing.wait_on(number) == (old self).wait_at(number, now) }
   claim @added_only_cancels(old self)
 
+  // Each of those calls is reported as timed out and sends one cancel, and nothing else is added.
+  claim identical(@events.items(), (old self).events_at(now))
+  claim identical(@outbox.items(), (old self).outbox_at(now))
+
   // So a loop that sleeps until the next deadline never spins.
   claim if @next_deadline() is some(next) { next > now }
 
   while @outgoing.earliest() is some((deadline, call)) and deadline <= now {
     decreases @outgoing.waiting_count()
     invariant every number: Number { @wait_at(number, now) == (old self).wait_at(number, now) }
+    invariant identical(@events_at(now), (old self).events_at(now))
+    invariant identical(@outbox_at(now), (old self).outbox_at(now))
 
     _ = @abandon(call, :timed_out)
   }
@@ -246,7 +252,8 @@ pub fn Endpoint.call(
 pub fn Endpoint.cancel(edit self, call: Call) -> ignorable Bool {
   claim result == (old self).is_waiting(call)
   claim if result {
-    @events.last() is some(:ended(ended, :canceled)) and ended == call
+    identical(@events.items(), (old @events).items() + [:ended(call, :canceled)])
+      and identical(@outbox.items(), (old @outbox).items() + [:cancel(call.number)])
   } else {
     identical(self, old self)
   }
@@ -335,6 +342,12 @@ pub fn Endpoint.receive(
 ) fails Violation {
   claim fails == (@is_connected and (old self).is_violated_by(old message))
   claim @added_only_cancels(old self)
+
+  // Calls time out just as they do in `advance`, even if the message is a violation.
+  claim if @is_connected {
+    identical(@outbox.items(), (old self).outbox_at(now))
+      and identical(@events.items()[..(old self).events_at(now).size], (old self).events_at(now))
+  }
 
   // A last reply frees its number, and nothing else does.
   claim every number: Number {
@@ -427,6 +440,24 @@ spec fn Endpoint.wait_of(self, call: Call) -> Wait? {
 // The wait on a number, unless it's overdue by now.
 spec fn Endpoint.wait_at(self, number: Number, now: MonotonicTime) -> Wait? {
   if @outgoing.wait_on(number) is some(wait) and now < wait.deadline { wait } else { none }
+}
+
+// The events, once the calls that are due by now have timed out.
+spec fn Endpoint.events_at(
+  self,
+  now: MonotonicTime,
+) -> [Event<Request, Answer, Progress, Failure>] {
+  @events.items() + @outgoing.due(now)
+    .map(call => Event<Request, Answer, Progress, Failure>.ended(call, :timed_out))
+}
+
+// The unsent messages, once the calls that are due by now have timed out.
+spec fn Endpoint.outbox_at(
+  self,
+  now: MonotonicTime,
+) -> [Message<Request, Answer, Progress, Failure>] {
+  @outbox.items() + @outgoing.due(now)
+    .map(call => Message<Request, Answer, Progress, Failure>.cancel(call.number))
 }
 
 pub spec fn Message.is_last_reply_to(self, number: Number) -> Bool {

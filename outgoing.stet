@@ -81,6 +81,55 @@ pub fn Outgoing.is_waiting(self, call: Call) -> Bool { @wait_on(call.number)?.ca
 
 pub spec fn Outgoing.waiting_count(self) -> Int { @by_deadline.size }
 
+// The calls whose deadlines are at or before now, in the order that they time out.
+pub spec fn Outgoing.due(self, now: MonotonicTime) -> [Call] {
+  claim every call: Call {
+    result.has(call) == (@is_waiting(call) and @deadline_of(call) <= now)
+  }
+
+  claim every j in 0..result.size {
+    every i in 0..j {
+      (@deadline_of(result[i]), result[i]) < (@deadline_of(result[j]), result[j])
+    }
+  }
+
+  entries = @by_deadline.entries().filter(entry => entry.key.0 <= now)
+  calls = entries.map(entry => entry.key.1)
+  prove every entry in entries {
+    @is_waiting(entry.key.1) and @deadline_of(entry.key.1) == entry.key.0 and entry.key.0 <= now
+  }
+
+  prove every entry in @by_deadline.entries() {
+    if entry.key.0 <= now { calls.has(entry.key.1) }
+  }
+
+  prove every call: Call {
+    if @is_waiting(call) { @by_deadline.has((@deadline_of(call), call)) }
+  }
+
+  prove every call: Call {
+    if @is_waiting(call) {
+      any entry in @by_deadline.entries() { entry.key == (@deadline_of(call), call) }
+    }
+  }
+
+  prove every j in 0..@by_deadline.entries().size {
+    every i in 0..j {
+      @by_deadline.entries()[i].key < @by_deadline.entries()[j].key
+    }
+  }
+
+  prove every j in 0..entries.size {
+    every i in 0..j { entries[i].key < entries[j].key }
+  }
+
+  calls
+}
+
+spec fn Outgoing.deadline_of(self, call: Call) -> MonotonicTime {
+  @wait_on(call.number)?.deadline else MonotonicTime.distant_future()
+}
+
 pub fn Outgoing.is_full(self) -> Bool {
   claim result == every number: Number {
     if @range().has(number) { @holds(number) }
@@ -152,6 +201,12 @@ pub fn Outgoing.abandon(edit self, call: Call) -> Bool {
   }
 
   claim @differs_only_at(call.number, old self) and @next_serial == old @next_serial
+
+  claim every now: MonotonicTime {
+    if (old self).earliest() is some((deadline, first)) and first == call and deadline <= now {
+      (old self).due(now) == [call] + @due(now)
+    }
+  }
 
   wait = @wait_on(call.number) else return false
   if wait.call != call { return false }
