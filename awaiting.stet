@@ -96,6 +96,9 @@ pub unique type Endpoint<Request: Owned, Answer: Owned, Progress: Owned, Failure
   claim if not @is_connected {
     every call: Call { not @is_waiting(call) }
   }
+  claim if not @is_connected {
+    @outbox.is_empty() and every number: Number { not @owes(number) }
+  }
 
   // A call that has ended stays ended, and only these four methods can end one.
   claim every pub method {
@@ -126,6 +129,18 @@ pub unique type Endpoint<Request: Owned, Answer: Owned, Progress: Owned, Failure
     }
   }
 
+  // Only the listed methods can change the connection, the jobs, the calls or the events.
+  claim every pub method except [disconnect] { @is_connected == (old self).is_connected }
+  claim every pub method except [answer, disconnect, receive, reject, stop] {
+    identical(@incoming, (old self).incoming)
+  }
+  claim every pub method except [advance, call, cancel, disconnect, receive] {
+    identical(@outgoing, (old self).outgoing)
+  }
+  claim every pub method except [advance, cancel, disconnect, next_event, receive] {
+    identical(@events.items(), (old self).events.items())
+  }
+
   // A job that's over stays over, even once the peer has used its number again.
   claim every pub method {
     every job: Job {
@@ -136,6 +151,8 @@ pub unique type Endpoint<Request: Owned, Answer: Owned, Progress: Owned, Failure
 // Both ends have to use the same range. Its size is the most calls that each can have open at once.
 pub fn Endpoint.new(range: NumberRange) -> Endpoint<Request, Answer, Progress, Failure> {
   claim result.is_connected and result.range() == range
+  claim result.outbox.is_empty() and result.events.is_empty()
+  claim every number: Number { not result.holds(number) and not result.owes(number) }
 
   Endpoint {
     is_connected: true,
@@ -150,12 +167,26 @@ pub fn Endpoint.new(range: NumberRange) -> Endpoint<Request, Answer, Progress, F
 
 // Returns the next message to send. Send them all, in this order.
 pub fn Endpoint.next_message(edit self) -> Message<Request, Answer, Progress, Failure>? {
+  claim (result is none) == (old @outbox).is_empty()
+  claim if result is some(message) {
+    identical((old @outbox).items(), [message] + @outbox.items())
+  } else {
+    @outbox.is_empty()
+  }
+
   @outbox.pop_front()
 }
 
 // Returns the oldest event that hasn't been returned yet.
 pub fn Endpoint.next_event(edit self) -> Event<Request, Answer, Progress, Failure>? {
   claim (result is none) == (old @events).is_empty()
+  claim identical(@outbox.items(), (old @outbox).items())
+  claim if result is some(event) {
+    identical((old @events).items(), [event] + @events.items())
+  } else {
+    @events.is_empty()
+  }
+
   claim @reported
     == if result is some(:ended(call, _)) { old @reported + [call] } else { old @reported }
 
@@ -229,6 +260,9 @@ pub fn Endpoint.call(
     identical(self, old self)
   }
 
+  claim if succeeds { @has_sent(:request(result.number, old request), old self) }
+  claim (fails :disconnected) == not @is_connected
+
   claim if succeeds {
     @range().has(result.number) and not (old self).holds(result.number)
   }
@@ -273,12 +307,22 @@ fn Endpoint.abandon(edit self, call: Call, take outcome: Outcome<Answer, Failure
 }
 
 // Whether a job is unfinished, and the peer hasn't canceled it.
-pub fn Endpoint.is_wanted(self, job: Job) -> Bool { @incoming.is_wanted(job) }
+pub fn Endpoint.is_wanted(self, job: Job) -> Bool {
+  claim if result { @incoming.is_open(job) }
+
+  @incoming.is_wanted(job)
+}
 
 // Tells the peer how a job is going, which extends its call's deadline. Returns false, and sends
 // nothing, if the job is over or unwanted.
 pub fn Endpoint.report(edit self, job: Job, take progress: Progress) -> ignorable Bool {
   claim if (old @incoming).is_over(job) { not result and identical(self, old self) }
+  claim result == (old self).is_wanted(job)
+  claim if result {
+    @has_sent(:progress(job.number, old progress), old self)
+  } else {
+    identical(self, old self)
+  }
 
   if not @is_wanted(job) { return false }
   @outbox.push_back(:progress(job.number, progress))
@@ -288,7 +332,11 @@ pub fn Endpoint.report(edit self, job: Job, take progress: Progress) -> ignorabl
 // Finishes a job with an answer. Returns false, and sends nothing, if the job is already over.
 pub fn Endpoint.answer(edit self, job: Job, take answer: Answer) -> ignorable Bool {
   claim result == (old @incoming).is_open(job)
-  claim if result { @incoming.is_over(job) } else { identical(self, old self) }
+  claim if result {
+    @has_finished(job, :answer(job.number, old answer), old self)
+  } else {
+    identical(self, old self)
+  }
 
   if not @incoming.finish(job) { return false }
   @outbox.push_back(:answer(job.number, answer))
@@ -298,7 +346,11 @@ pub fn Endpoint.answer(edit self, job: Job, take answer: Answer) -> ignorable Bo
 // Finishes a job with a failure. Returns false, and sends nothing, if the job is already over.
 pub fn Endpoint.reject(edit self, job: Job, take failure: Failure) -> ignorable Bool {
   claim result == (old @incoming).is_open(job)
-  claim if result { @incoming.is_over(job) } else { identical(self, old self) }
+  claim if result {
+    @has_finished(job, :failure(job.number, old failure), old self)
+  } else {
+    identical(self, old self)
+  }
 
   if not @incoming.finish(job) { return false }
   @outbox.push_back(:failure(job.number, failure))
@@ -309,7 +361,11 @@ pub fn Endpoint.reject(edit self, job: Job, take failure: Failure) -> ignorable 
 // call ends as canceled. Returns false, and sends nothing, if the job is already over.
 pub fn Endpoint.stop(edit self, job: Job) -> ignorable Bool {
   claim result == (old @incoming).is_open(job)
-  claim if result { @incoming.is_over(job) } else { identical(self, old self) }
+  claim if result {
+    @has_finished(job, :stopped(job.number), old self)
+  } else {
+    identical(self, old self)
+  }
 
   if not @incoming.finish(job) { return false }
   @outbox.push_back(:stopped(job.number))
@@ -322,8 +378,16 @@ pub fn Endpoint.disconnect(edit self) {
   claim terminates
   claim not @is_connected
 
+  // Each waiting call is reported as disconnected, and then each job that was wanted as unwanted.
+  claim identical(
+    @events.items(),
+    (old self).events_if_cut_off() + (old @incoming).wanted()
+      .map(job => Event<Request, Answer, Progress, Failure>.unwanted(job)),
+  )
+
   while @outgoing.earliest() is some((_, call)) {
     decreases @outgoing.waiting_count()
+    invariant identical(@events_if_cut_off(), (old self).events_if_cut_off())
 
     _ = @abandon(call, :disconnected)
   }
@@ -343,10 +407,28 @@ pub fn Endpoint.receive(
   claim fails == (@is_connected and (old self).is_violated_by(old message))
   claim @added_only_cancels(old self)
 
-  // Calls time out just as they do in `advance`, even if the message is a violation.
+  // Calls time out just as they do in `advance`, even if the message is a violation. The message
+  // itself sends nothing, and adds at most one event.
   claim if @is_connected {
     identical(@outbox.items(), (old self).outbox_at(now))
-      and identical(@events.items()[..(old self).events_at(now).size], (old self).events_at(now))
+      and identical(
+        @events.items(),
+        (old self).events_at(now) + (old self).events_for(old message, now),
+      )
+  } else {
+    identical(self, old self)
+  }
+
+  // Only a valid request opens a job, and only its own cancel makes a job unwanted.
+  claim every job: Job {
+    is_new = @is_connected
+      and succeeds
+      and (old message) is :request(number, _)
+      and job == (old @incoming).next_job(number)
+    is_canceled = (old message) is :cancel(number) and number == job.number
+
+    @incoming.is_open(job) == (is_new or (old @incoming).is_open(job))
+      and @is_wanted(job) == (is_new or ((old self).is_wanted(job) and not is_canceled))
   }
 
   // A last reply frees its number, and nothing else does.
@@ -397,6 +479,8 @@ pub fn Endpoint.receive(
 }
 
 fn Endpoint.receive_request(edit self, number: Number, take request: Request) fails Violation {
+  proved require @is_connected
+
   // The range is what limits the number of jobs that a peer can make this end keep.
   if not @outgoing.range().has(number) { fail :out_of_range(number) }
   job = @incoming.start(number) else fail :number_in_use(number)
@@ -451,6 +535,12 @@ spec fn Endpoint.events_at(
     .map(call => Event<Request, Answer, Progress, Failure>.ended(call, :timed_out))
 }
 
+// The events, once every waiting call has ended as disconnected.
+spec fn Endpoint.events_if_cut_off(self) -> [Event<Request, Answer, Progress, Failure>] {
+  @events.items() + @outgoing.due(MonotonicTime.distant_future())
+    .map(call => Event<Request, Answer, Progress, Failure>.ended(call, :disconnected))
+}
+
 // The unsent messages, once the calls that are due by now have timed out.
 spec fn Endpoint.outbox_at(
   self,
@@ -458,6 +548,56 @@ spec fn Endpoint.outbox_at(
 ) -> [Message<Request, Answer, Progress, Failure>] {
   @outbox.items() + @outgoing.due(now)
     .map(call => Message<Request, Answer, Progress, Failure>.cancel(call.number))
+}
+
+// What the user is told about a message from the peer. A violation, a reply to a call that has
+// ended and a cancel that finds no wanted job all go untold.
+spec fn Endpoint.events_for(
+  self,
+  message: Message<Request, Answer, Progress, Failure>,
+  now: MonotonicTime,
+) -> [Event<Request, Answer, Progress, Failure>] {
+  match message {
+    :request(number, request) if not @is_violated_by(message) => [
+      :requested(@incoming.next_job(number), request),
+    ]
+    :cancel(number) if @incoming.job_on(number) is some(job) and @is_wanted(job) => [:unwanted(job)]
+    :progress(number, progress) if @wait_at(number, now) is some(wait) => [
+      :progressed(wait.call, progress),
+    ]
+    :answer(number, answer) if @wait_at(number, now) is some(wait) => [
+      :ended(wait.call, :answered(answer)),
+    ]
+    :failure(number, failure) if @wait_at(number, now) is some(wait) => [
+      :ended(wait.call, :failed(failure)),
+    ]
+    :stopped(number) if @wait_at(number, now) is some(wait) => [:ended(wait.call, :canceled)]
+    else => []
+  }
+}
+
+// Whether this one message has been added to those that are waiting to be sent.
+spec fn Endpoint.has_sent(
+  self,
+  message: Message<Request, Answer, Progress, Failure>,
+  before: Endpoint<Request, Answer, Progress, Failure>,
+) -> Bool {
+  identical(@outbox.items(), before.outbox.items() + [message])
+}
+
+// Whether a job has been finished with this last reply, and every other job is as it was.
+spec fn Endpoint.has_finished(
+  self,
+  job: Job,
+  reply: Message<Request, Answer, Progress, Failure>,
+  before: Endpoint<Request, Answer, Progress, Failure>,
+) -> Bool {
+  @incoming.is_over(job) and @has_sent(reply, before) and every other: Job {
+    if other != job {
+      @incoming.is_open(other) == before.incoming.is_open(other)
+        and @is_wanted(other) == before.is_wanted(other)
+    }
+  }
 }
 
 pub spec fn Message.is_last_reply_to(self, number: Number) -> Bool {

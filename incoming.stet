@@ -10,8 +10,13 @@ pub Job is Equal
 
 type OpenJob { job: Job, is_canceled: Bool }
 
-pub type Incoming { open: Map<Number, OpenJob>, next_serial: Size }
+pub type Incoming { open: Map<Number, OpenJob>, pub readonly next_serial: Size }
   claim every number, open in @open { open.job.number == number and open.job.serial < @next_serial }
+  claim every number, open in @open {
+    every other_number, other in @open {
+      number == other_number or open.job.serial != other.job.serial
+    }
+  }
 
 pub fn Incoming.new() -> Incoming { Incoming { open: Map(), next_serial: 0 } }
 
@@ -51,10 +56,46 @@ pub fn Incoming.finish(edit self, job: Job) -> Bool {
 
 // Closes every job, and returns those that were still wanted, oldest first.
 pub fn Incoming.finish_all(edit self) -> List<Job> {
-  wanted = @open.filter_map((_, open) => if open.is_canceled { none } else { some(open.job) })
+  claim result == (old self).wanted()
+  claim @next_serial == old @next_serial and every number: Number { not @owes(number) }
+
+  wanted = @wanted()
   @open.clear()
-  wanted.sorted_by(job => job.serial)
+  wanted
 }
+
+// Returns the jobs that are wanted, each once and oldest first.
+pub fn Incoming.wanted(self) -> List<Job> {
+  claim every job: Job { result.has(job) == @is_wanted(job) }
+  claim every j in 0..result.size {
+    every i in 0..j { result[i].serial < result[j].serial }
+  }
+
+  jobs = @open.filter_map((_, open) => if open.is_canceled { none } else { some(open.job) })
+  spec entries = @open.entry_list()
+  spec kept = entries.filter(entry => not entry.value.is_canceled)
+  prove jobs == kept.map(entry => entry.value.job)
+  prove every j in 0..entries.size {
+    every i in 0..j { entries[i].value.job.serial != entries[j].value.job.serial }
+  }
+
+  prove every j in 0..kept.size {
+    every i in 0..j { kept[i].value.job.serial != kept[j].value.job.serial }
+  }
+
+  prove every j in 0..jobs.size {
+    every i in 0..j { jobs[i].serial != jobs[j].serial }
+  }
+
+  prove every job: Job { jobs.has(job) == @is_wanted(job) }
+  jobs.sorted_by(job => job.serial)
+}
+
+// The open job that has this number.
+pub spec fn Incoming.job_on(self, number: Number) -> Job? { @open.get(number)?.job }
+
+// The job that the peer's next request would open.
+pub spec fn Incoming.next_job(self, number: Number) -> Job { Job { serial: @next_serial, number } }
 
 // Whether a job can never be open again.
 pub spec fn Incoming.is_over(self, job: Job) -> Bool {
