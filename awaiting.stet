@@ -214,7 +214,6 @@ pub fn Endpoint.next_deadline(self) -> MonotonicTime? {
 pub fn Endpoint.advance(edit self, now: MonotonicTime) {
   claim terminates
   claim every number: Number { @outgoing.wait_on(number) == (old self).wait_at(number, now) }
-  claim @added_only_cancels(old self)
 
   // Each of those calls is reported as timed out and sends one cancel, and nothing else is added.
   claim identical(@events.items(), (old self).events_at(now))
@@ -405,7 +404,6 @@ pub fn Endpoint.receive(
   now: MonotonicTime,
 ) fails Violation {
   claim fails == (@is_connected and (old self).is_violated_by(old message))
-  claim @added_only_cancels(old self)
 
   // Calls time out just as they do in `advance`, even if the message is a violation. The message
   // itself sends nothing, and adds at most one event.
@@ -546,8 +544,14 @@ spec fn Endpoint.outbox_at(
   self,
   now: MonotonicTime,
 ) -> [Message<Request, Answer, Progress, Failure>] {
-  @outbox.items() + @outgoing.due(now)
-    .map(call => Message<Request, Answer, Progress, Failure>.cancel(call.number))
+  @outbox.items() + @cancels_due(now)
+}
+
+internal spec fn Endpoint.cancels_due(
+  self,
+  now: MonotonicTime,
+) -> [Message<Request, Answer, Progress, Failure>] {
+  @outgoing.due(now).map(call => Message<Request, Answer, Progress, Failure>.cancel(call.number))
 }
 
 // What the user is told about a message from the peer. A violation, a reply to a call that has
@@ -625,23 +629,6 @@ internal spec fn Endpoint.is_violated_by(
 
 internal spec fn Endpoint.range(self) -> NumberRange { @outgoing.range() }
 
-internal spec fn Endpoint.unsent_requests(self, number: Number) -> Int {
-  @outbox.count(message => message is :request(about, _) and about == number)
-}
-
-internal spec fn Endpoint.unsent_replies(
-  self,
-  number: Number,
-) -> [Message<Request, Answer, Progress, Failure>] {
-  @outbox.items().filter(message => message.is_reply_to(number))
-}
-
-spec fn Endpoint.added_only_cancels(
-  self,
-  before: Endpoint<Request, Answer, Progress, Failure>,
-) -> Bool {
-  every number: Number {
-    @unsent_requests(number) == before.unsent_requests(number)
-      and identical(@unsent_replies(number), before.unsent_replies(number))
-  }
+internal spec fn Endpoint.unsent(self) -> [Message<Request, Answer, Progress, Failure>] {
+  @outbox.items()
 }

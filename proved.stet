@@ -1,11 +1,14 @@
 // This file is only here for its proofs, and the package's users can't import it. It joins two
-// endpoints and lets them do anything, in any order and at any times.
-//
-// A connection keeps messages in order, just as an outbox does. So a message stays in its sender's
-// outbox here until the moment that it's received, and "unsent" covers all that's on its way.
-import ./awaiting { Call, Endpoint, Job, Number, NumberRange, Timeouts }
+// endpoints and lets them do anything, in any order and at any times. Either may disconnect, and
+// the other isn't told.
+import ./awaiting { Call, Endpoint, Job, Message, Number, NumberRange, Timeouts }
 
 pub type End = Endpoint<Int, Int, Int, Int>
+pub type Sent = Message<Int, Int, Int, Int>
+
+// The wire has what this side has sent and the other has yet to receive. That can still arrive
+// after this side has disconnected, and needn't ever arrive.
+pub type Side { end: End, wire: List<Sent> = [] }
 
 pub type Action =
   | call(Int, Timeouts, MonotonicTime)
@@ -14,31 +17,40 @@ pub type Action =
   | answer(Job, Int)
   | reject(Job, Int)
   | stop(Job)
+  | send
   | receive(MonotonicTime)
   | advance(MonotonicTime)
   | take_event
+  | disconnect
 
 pub type Step = left(Action) | right(Action)
 
 // Whether the caller could yet get a reply with this number, without making another call.
-pub spec fn reply_could_arrive(caller: End, callee: End, number: Number) -> Bool {
-  caller.unsent_requests(number) > 0
-    or callee.owes(number)
-    or callee.unsent_replies(number).size > 0
+pub spec fn reply_could_arrive(caller: Side, callee: Side, number: Number) -> Bool {
+  caller.requests(number) > 0 or callee.end.owes(number) or callee.replies(number).size > 0
 }
 
-// A number is held exactly while a reply with it could arrive. So it's never reused too soon, and
-// never kept for longer. Nor does either end ever accuse the other of a violation.
-pub fn run(range: NumberRange, steps: [Step]) -> (End, End) {
+pub fn run(range: NumberRange, steps: [Step]) -> (Side, Side) {
+  // Neither end ever accuses the other of a violation.
   claim succeeds
+
+  // A number is held while a reply with it could arrive, so it's never reused too soon.
   claim if succeeds {
     every number: Number {
-      result.0.holds(number) == reply_could_arrive(result.0, result.1, number)
-        and result.1.holds(number) == reply_could_arrive(result.1, result.0, number)
+      (if reply_could_arrive(result.0, result.1, number) { result.0.end.holds(number) })
+        and (if reply_could_arrive(result.1, result.0, number) { result.1.end.holds(number) })
     }
   }
 
-  var left = End.new(range), right = End.new(range)
+  // Until one end disconnects, it's held for no longer than that.
+  claim if succeeds and result.0.end.is_connected and result.1.end.is_connected {
+    every number: Number {
+      result.0.end.holds(number) == reply_could_arrive(result.0, result.1, number)
+        and result.1.end.holds(number) == reply_could_arrive(result.1, result.0, number)
+    }
+  }
+
+  var left = Side { end: End.new(range) }, right = Side { end: End.new(range) }
   for step in steps {
     invariant are_in_step(left, right)
 
@@ -51,44 +63,117 @@ pub fn run(range: NumberRange, steps: [Step]) -> (End, End) {
   (left, right)
 }
 
-fn act(edit here: End, edit peer: End, action: Action) {
+fn act(edit here: Side, edit peer: Side, action: Action) {
   proved require are_in_step(here, peer)
 
   claim succeeds
   claim are_in_step(here, peer)
 
   match action {
-    :call(request, timeouts, now) => if here.can_call() { _ = here.call(request, timeouts, now) }
-    :cancel(call) => here.cancel(call)
-    :report(job, progress) => here.report(job, progress)
-    :answer(job, answer) => here.answer(job, answer)
-    :reject(job, failure) => here.reject(job, failure)
-    :stop(job) => here.stop(job)
-    :receive(now) => deliver(edit here, edit peer, now)
-    :advance(now) => here.advance(now)
-    :take_event => _ = here.next_event()
+    :call(request, timeouts, now) => call(edit here, peer, request, timeouts, now)
+    :cancel(call) => cancel(edit here, peer, call)
+    :report(job, progress) => report(edit here, peer, job, progress)
+    :answer(job, answer) => finish(edit here, peer, job, :answer(answer))
+    :reject(job, failure) => finish(edit here, peer, job, :reject(failure))
+    :stop(job) => finish(edit here, peer, job, :stop)
+    :send => send(edit here, peer)
+    :receive(now) => receive(edit here, edit peer, now)
+    :advance(now) => advance(edit here, peer, now)
+    :take_event => _ = here.end.next_event()
+    :disconnect => disconnect(edit here, peer)
   }
 }
 
-fn deliver(edit here: End, edit peer: End, now: MonotonicTime) {
+fn call(edit here: Side, peer: Side, request: Int, timeouts: Timeouts, now: MonotonicTime) {
+  proved require are_in_step(here, peer)
+
+  claim are_in_step(here, peer)
+
+  _ = here.end.call(request, timeouts, now) catch _ { return }
+}
+
+fn cancel(edit here: Side, peer: Side, call: Call) {
+  proved require are_in_step(here, peer)
+
+  claim are_in_step(here, peer)
+
+  here.end.cancel(call)
+}
+
+fn report(edit here: Side, peer: Side, job: Job, progress: Int) {
+  proved require are_in_step(here, peer)
+
+  claim are_in_step(here, peer)
+
+  here.end.report(job, progress)
+}
+
+type Ending = answer(Int) | reject(Int) | stop
+
+fn finish(edit here: Side, peer: Side, job: Job, ending: Ending) {
+  proved require are_in_step(here, peer)
+
+  claim are_in_step(here, peer)
+
+  match ending {
+    :answer(answer) => here.end.answer(job, answer)
+    :reject(failure) => here.end.reject(job, failure)
+    :stop => here.end.stop(job)
+  }
+}
+
+fn send(edit here: Side, peer: Side) {
+  proved require are_in_step(here, peer)
+
+  claim are_in_step(here, peer)
+
+  if here.end.next_message() is some(message) { here.wire.push(message) }
+  prove here.in_flight() == (old here).in_flight()
+}
+
+fn advance(edit here: Side, peer: Side, now: MonotonicTime) {
+  proved require are_in_step(here, peer)
+
+  claim are_in_step(here, peer)
+
+  here.end.advance(now)
+  proof cancels_count_for_nothing(old here, here, (old here).end.cancels_due(now))
+}
+
+fn disconnect(edit here: Side, peer: Side) {
+  proved require are_in_step(here, peer)
+
+  claim are_in_step(here, peer)
+
+  here.end.disconnect()
+  prove every number: Number {
+    here.replies(number).is_prefix_of((old here).replies(number))
+  }
+
+  prove every number: Number { here.requests(number) <= (old here).requests(number) }
+}
+
+fn receive(edit here: Side, edit peer: Side, now: MonotonicTime) {
   proved require are_in_step(here, peer)
 
   claim succeeds
   claim are_in_step(here, peer)
 
-  message = peer.next_message() else return
+  if peer.wire.is_empty() { return }
+  message = peer.wire.remove(0)
+  prove (old peer).in_flight() == [message] + peer.in_flight()
   prove every number: Number {
-    (old peer).unsent_replies(number)
+    (old peer).replies(number)
       == if message.is_reply_to(number) {
-        [message] + peer.unsent_replies(number)
+        [message] + peer.replies(number)
       } else {
-        peer.unsent_replies(number)
+        peer.replies(number)
       }
   }
 
   prove every number: Number {
-    (old peer).unsent_requests(number)
-      == peer.unsent_requests(number) + Int(message is :request(about, _) and about == number)
+    (old peer).requests(number)
+      == peer.requests(number) + Int(message is :request(about, _) and about == number)
   }
 
   spec number = match message {
@@ -97,29 +182,55 @@ fn deliver(edit here: End, edit peer: End, now: MonotonicTime) {
   }
 
   prove is_accounted_for(here, old peer, number) and is_accounted_for(old peer, here, number)
-  prove not here.is_violated_by(message)
-  here.receive(message, now)
+  prove not here.end.is_connected or not here.end.is_violated_by(message)
+  here.end.receive(message, now)
+  proof cancels_count_for_nothing(old here, here, (old here).end.cancels_due(now))
   prove every other: Number { is_accounted_for(here, peer, other) }
   prove every other: Number { is_accounted_for(peer, here, other) }
 }
 
-spec fn are_in_step(one: End, other: End) -> Bool {
-  one.is_connected
-    and other.is_connected
-    and one.range() == other.range()
+// All that's on its way from this side, oldest first.
+spec fn Side.in_flight(self) -> [Sent] { @wire + @end.unsent() }
+
+spec fn Side.requests(self, number: Number) -> Int {
+  @in_flight().count(message => message is :request(about, _) and about == number)
+}
+
+spec fn Side.replies(self, number: Number) -> [Sent] {
+  @in_flight().filter(message => message.is_reply_to(number))
+}
+
+spec fn are_in_step(one: Side, other: Side) -> Bool {
+  one.end.range() == other.end.range()
     and (every number: Number { is_accounted_for(one, other, number) })
     and (every number: Number { is_accounted_for(other, one, number) })
 }
 
-// A held number is in exactly one place: in a request, with a job, or in a last reply. Reports of
-// progress can only be ahead of the last two.
-spec fn is_accounted_for(caller: End, callee: End, number: Number) -> Bool {
-  replies = callee.unsent_replies(number)
+// A held number is in one place: in a request, with a job, or in a last reply. Reports of progress
+// can only be ahead of the last two. A disconnect may leave it in none of them.
+spec fn is_accounted_for(caller: Side, callee: Side, number: Number) -> Bool {
+  replies = callee.replies(number)
   is_finished = replies.size > 0 and replies[replies.size - 1].is_last_reply_to(number)
+  places = caller.requests(number) + Int(callee.end.owes(number)) + Int(is_finished)
+  holds = caller.end.holds(number)
 
-  Int(caller.holds(number))
-      == caller.unsent_requests(number) + Int(callee.owes(number)) + Int(is_finished)
-    and (replies.size == 0 or is_finished or callee.owes(number))
+  places <= Int(holds)
+    and (replies.size == 0 or (holds and caller.requests(number) == 0))
+    and (if caller.end.is_connected and callee.end.is_connected { places == Int(holds) })
     and (every i in 0..replies.size - 1 { not replies[i].is_last_reply_to(number) })
-    and (not caller.holds(number) or caller.range().has(number))
+    and (not holds or caller.end.range().has(number))
+}
+
+proof fn cancels_count_for_nothing(before: Side, after: Side, cancels: [Sent]) {
+  require after.in_flight() == before.in_flight() + cancels
+  require every message in cancels { message is :cancel(_) }
+
+  claim every number: Number {
+    after.requests(number) == before.requests(number)
+      and after.replies(number) == before.replies(number)
+  }
+
+  prove every number: Number {
+    cancels.filter(message => message.is_reply_to(number)).size == 0
+  }
 }
