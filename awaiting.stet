@@ -629,6 +629,20 @@ internal spec fn Endpoint.is_violated_by(
 
 internal spec fn Endpoint.range(self) -> NumberRange { @outgoing.range() }
 
+// The waiting call that has this number.
+internal spec fn Endpoint.call_on(self, number: Number) -> Call? { @outgoing.wait_on(number)?.call }
+
+// The open job that has this number.
+internal spec fn Endpoint.job_on(self, number: Number) -> Job? { @incoming.job_on(number) }
+
+internal spec fn Endpoint.call_count(self) -> Int { @outgoing.next_serial }
+
+internal spec fn Endpoint.job_count(self) -> Int { @incoming.next_serial }
+
+internal spec fn Endpoint.untaken(self) -> [Event<Request, Answer, Progress, Failure>] {
+  @events.items()
+}
+
 internal spec fn Endpoint.unsent(self) -> [Message<Request, Answer, Progress, Failure>] {
   @outbox.items()
 }

@@ -1,22 +1,30 @@
 // This file is only here for its proofs, and the package's users can't import it. It joins two
 // endpoints and lets them do anything, in any order and at any times. Either may disconnect, and
 // the other isn't told.
-import ./awaiting { Call, Endpoint, Job, Message, Number, NumberRange, Timeouts }
+import ./awaiting { Call, Endpoint, Event, Job, Message, Number, NumberRange, Timeouts }
 
 pub type End = Endpoint<Int, Int, Int, Int>
 pub type Sent = Message<Int, Int, Int, Int>
+pub type Told = Event<Int, Int, Int, Int>
 
 // The wire has what this side has sent and the other has yet to receive. That can still arrive
 // after this side has disconnected, and needn't ever arrive.
-pub type Side { end: End, wire: List<Sent> = [] }
+pub type Side {
+  end: End,
+  wire: List<Sent> = [],
+  // These record what the user did and saw. A reply is kept with the serial of its job.
+  calls: List<Made> = [],
+  given: List<(Size, Reply)> = [],
+  seen: List<Told> = [],
+}
+
+pub data Made { call: Call, request: Int }
+pub type Reply = progress(Int) | answer(Int) | failure(Int) | stopped
 
 pub type Action =
   | call(Int, Timeouts, MonotonicTime)
   | cancel(Call)
-  | report(Job, Int)
-  | answer(Job, Int)
-  | reject(Job, Int)
-  | stop(Job)
+  | reply(Job, Reply)
   | send
   | receive(MonotonicTime)
   | advance(MonotonicTime)
@@ -28,6 +36,18 @@ pub type Step = left(Action) | right(Action)
 // Whether the caller could yet get a reply with this number, without making another call.
 pub spec fn reply_could_arrive(caller: Side, callee: Side, number: Number) -> Bool {
   caller.requests(number) > 0 or callee.end.owes(number) or callee.replies(number).size > 0
+}
+
+// Whether an event is true to what the peer's user did. A job has the serial of the call whose
+// request it carries.
+pub spec fn is_true(event: Told, peer: Side) -> Bool {
+  match event {
+    :requested(job, request) => peer.calls.get(job.serial)?.request == request
+    :progressed(call, progress) => peer.given.has((call.serial, :progress(progress)))
+    :ended(call, :answered(answer)) => peer.given.has((call.serial, :answer(answer)))
+    :ended(call, :failed(failure)) => peer.given.has((call.serial, :failure(failure)))
+    :ended(_, :canceled | :timed_out | :disconnected) | :unwanted(_) => true
+  }
 }
 
 pub fn run(range: NumberRange, steps: [Step]) -> (Side, Side) {
@@ -50,9 +70,15 @@ pub fn run(range: NumberRange, steps: [Step]) -> (Side, Side) {
     }
   }
 
+  // No call gets another's reply, and no job another's request.
+  claim if succeeds {
+    (every event in result.0.seen { is_true(event, result.1) })
+      and (every event in result.1.seen { is_true(event, result.0) })
+  }
+
   var left = Side { end: End.new(range) }, right = Side { end: End.new(range) }
   for step in steps {
-    invariant are_in_step(left, right)
+    invariant are_in_step(left, right) and agree(left, right)
 
     match step {
       :left(action) => act(edit left, edit right, action)
@@ -64,86 +90,157 @@ pub fn run(range: NumberRange, steps: [Step]) -> (Side, Side) {
 }
 
 fn act(edit here: Side, edit peer: Side, action: Action) {
-  proved require are_in_step(here, peer)
+  proved require are_in_step(here, peer) and agree(here, peer)
 
   claim succeeds
   claim are_in_step(here, peer)
+  claim agree(here, peer)
 
   match action {
     :call(request, timeouts, now) => call(edit here, peer, request, timeouts, now)
     :cancel(call) => cancel(edit here, peer, call)
-    :report(job, progress) => report(edit here, peer, job, progress)
-    :answer(job, answer) => finish(edit here, peer, job, :answer(answer))
-    :reject(job, failure) => finish(edit here, peer, job, :reject(failure))
-    :stop(job) => finish(edit here, peer, job, :stop)
+    :reply(job, given) => reply(edit here, peer, job, given)
     :send => send(edit here, peer)
     :receive(now) => receive(edit here, edit peer, now)
     :advance(now) => advance(edit here, peer, now)
-    :take_event => _ = here.end.next_event()
+    :take_event => take_event(edit here, peer)
     :disconnect => disconnect(edit here, peer)
   }
 }
 
 fn call(edit here: Side, peer: Side, request: Int, timeouts: Timeouts, now: MonotonicTime) {
-  proved require are_in_step(here, peer)
+  proved require are_in_step(here, peer) and agree(here, peer)
 
   claim are_in_step(here, peer)
+  claim agree(here, peer)
 
-  _ = here.end.call(request, timeouts, now) catch _ { return }
+  made = here.end.call(request, timeouts, now) catch _ { return }
+  here.calls.push(Made { call: made, request })
+  prove here.in_flight() == (old here).in_flight() + [:request(made.number, request)]
+  prove here.all_requests() == (old here).all_requests() + [:request(made.number, request)]
+  prove made.serial == (old here).calls.size
+  prove every number: Number {
+    here.end.call_on(number)
+      == if number == made.number { made } else { (old here).end.call_on(number) }
+  }
+
+  prove not reply_could_arrive(old here, peer, made.number)
+  prove every message in (old here).all_requests() {
+    not (message is :request(number, _) and number == made.number)
+  }
+
+  prove every message in peer.in_flight() { not message.is_reply_to(made.number) }
+  prove requests_match(here, peer)
+  prove requests_match(peer, here)
+  prove jobs_match(here, peer) and jobs_match(peer, here)
+  prove replies_match(here, peer)
+  prove replies_match(peer, here)
 }
 
 fn cancel(edit here: Side, peer: Side, call: Call) {
-  proved require are_in_step(here, peer)
+  proved require are_in_step(here, peer) and agree(here, peer)
 
   claim are_in_step(here, peer)
+  claim agree(here, peer)
 
   here.end.cancel(call)
 }
 
-fn report(edit here: Side, peer: Side, job: Job, progress: Int) {
-  proved require are_in_step(here, peer)
+fn reply(edit here: Side, peer: Side, job: Job, given: Reply) {
+  proved require are_in_step(here, peer) and agree(here, peer)
 
   claim are_in_step(here, peer)
+  claim agree(here, peer)
 
-  here.end.report(job, progress)
+  if not give(edit here.end, job, given) { return }
+  here.given.push((job.serial, given))
+  spec message = message_for(job.number, given)
+  prove here.in_flight() == (old here).in_flight() + [message]
+  prove here.all_requests() == (old here).all_requests()
+  prove every number: Number { here.requests(number) == (old here).requests(number) }
+  prove every number: Number {
+    here.replies(number)
+      == if number == job.number {
+        (old here).replies(number) + [message]
+      } else {
+        (old here).replies(number)
+      }
+  }
+
+  prove every number: Number { is_accounted_for(here, peer, number) }
+  prove is_accounted_for(peer, old here, job.number)
+  prove every number: Number { is_accounted_for(peer, here, number) }
+  prove requests_match(here, peer)
+  prove requests_match(peer, here)
+  prove jobs_match(here, peer) and jobs_match(peer, here)
+  prove replies_match(here, peer)
+  prove replies_match(peer, here)
 }
 
-type Ending = answer(Int) | reject(Int) | stop
+fn give(edit end: End, job: Job, given: Reply) -> Bool {
+  claim if result {
+    (old end).job_on(job.number) == job
+      and end.unsent() == (old end).unsent() + [message_for(job.number, given)]
+  } else {
+    identical(end, old end)
+  }
 
-fn finish(edit here: Side, peer: Side, job: Job, ending: Ending) {
-  proved require are_in_step(here, peer)
+  claim every number: Number {
+    is_finished = result and number == job.number and given is not :progress(_)
+    end.job_on(number) == if is_finished { none } else { (old end).job_on(number) }
+  }
 
-  claim are_in_step(here, peer)
+  claim every number: Number {
+    end.holds(number) == (old end).holds(number)
+      and end.call_on(number) == (old end).call_on(number)
+  }
 
-  match ending {
-    :answer(answer) => here.end.answer(job, answer)
-    :reject(failure) => here.end.reject(job, failure)
-    :stop => here.end.stop(job)
+  claim end.is_connected == (old end).is_connected and end.range() == (old end).range()
+  claim end.call_count() == (old end).call_count() and end.job_count() == (old end).job_count()
+  claim end.untaken() == (old end).untaken()
+
+  match given {
+    :progress(progress) => end.report(job, progress)
+    :answer(answer) => end.answer(job, answer)
+    :failure(failure) => end.reject(job, failure)
+    :stopped => end.stop(job)
   }
 }
 
-fn send(edit here: Side, peer: Side) {
-  proved require are_in_step(here, peer)
+fn take_event(edit here: Side, peer: Side) {
+  proved require are_in_step(here, peer) and agree(here, peer)
 
   claim are_in_step(here, peer)
+  claim agree(here, peer)
+
+  if here.end.next_event() is some(event) { here.seen.push(event) }
+}
+
+fn send(edit here: Side, peer: Side) {
+  proved require are_in_step(here, peer) and agree(here, peer)
+
+  claim are_in_step(here, peer)
+  claim agree(here, peer)
 
   if here.end.next_message() is some(message) { here.wire.push(message) }
   prove here.in_flight() == (old here).in_flight()
 }
 
 fn advance(edit here: Side, peer: Side, now: MonotonicTime) {
-  proved require are_in_step(here, peer)
+  proved require are_in_step(here, peer) and agree(here, peer)
 
   claim are_in_step(here, peer)
+  claim agree(here, peer)
 
   here.end.advance(now)
   proof cancels_count_for_nothing(old here, here, (old here).end.cancels_due(now))
 }
 
 fn disconnect(edit here: Side, peer: Side) {
-  proved require are_in_step(here, peer)
+  proved require are_in_step(here, peer) and agree(here, peer)
 
   claim are_in_step(here, peer)
+  claim agree(here, peer)
 
   here.end.disconnect()
   prove every number: Number {
@@ -154,10 +251,11 @@ fn disconnect(edit here: Side, peer: Side) {
 }
 
 fn receive(edit here: Side, edit peer: Side, now: MonotonicTime) {
-  proved require are_in_step(here, peer)
+  proved require are_in_step(here, peer) and agree(here, peer)
 
   claim succeeds
   claim are_in_step(here, peer)
+  claim agree(here, peer)
 
   if peer.wire.is_empty() { return }
   message = peer.wire.remove(0)
@@ -183,10 +281,36 @@ fn receive(edit here: Side, edit peer: Side, now: MonotonicTime) {
 
   prove is_accounted_for(here, old peer, number) and is_accounted_for(old peer, here, number)
   prove not here.end.is_connected or not here.end.is_violated_by(message)
+  prove (old peer).all_requests()
+    == if message is :request(_, _) { [message] + peer.all_requests() } else { peer.all_requests() }
   here.end.receive(message, now)
-  proof cancels_count_for_nothing(old here, here, (old here).end.cancels_due(now))
+  spec cancels = if here.end.is_connected { (old here).end.cancels_due(now) } else { [] }
+  proof cancels_count_for_nothing(old here, here, cancels)
   prove every other: Number { is_accounted_for(here, peer, other) }
   prove every other: Number { is_accounted_for(peer, here, other) }
+  prove every other: Number {
+    here.end.call_on(other) is none or here.end.call_on(other) == (old here).end.call_on(other)
+  }
+
+  spec is_new = here.end.is_connected and message is :request(_, _)
+  prove here.end.job_count() == (old here).end.job_count() + Int(is_new)
+  prove here.end.call_count() == (old here).end.call_count()
+  prove every other: Number {
+    if is_new and other == number {
+      here.end.job_on(other)?.serial == (old here).end.job_count()
+    } else {
+      here.end.job_on(other) == (old here).end.job_on(other)
+    }
+  }
+
+  prove requests_match(here, peer)
+  prove requests_match(peer, here)
+  prove jobs_match(here, peer)
+  prove jobs_match(peer, here)
+  prove replies_match(here, peer)
+  prove replies_match(peer, here)
+  prove is_told_truth(peer, here)
+  prove is_told_truth(here, peer)
 }
 
 // All that's on its way from this side, oldest first.
@@ -225,6 +349,7 @@ proof fn cancels_count_for_nothing(before: Side, after: Side, cancels: [Sent]) {
   require after.in_flight() == before.in_flight() + cancels
   require every message in cancels { message is :cancel(_) }
 
+  claim after.all_requests() == before.all_requests()
   claim every number: Number {
     after.requests(number) == before.requests(number)
       and after.replies(number) == before.replies(number)
@@ -232,5 +357,86 @@ proof fn cancels_count_for_nothing(before: Side, after: Side, cancels: [Sent]) {
 
   prove every number: Number {
     cancels.filter(message => message.is_reply_to(number)).size == 0
+  }
+}
+
+spec fn agree(one: Side, other: Side) -> Bool {
+  keeps_record(one)
+    and keeps_record(other)
+    and requests_match(one, other)
+    and requests_match(other, one)
+    and jobs_match(one, other)
+    and jobs_match(other, one)
+    and replies_match(one, other)
+    and replies_match(other, one)
+    and is_told_truth(one, other)
+    and is_told_truth(other, one)
+}
+
+// A call's serial is its position among those that were made.
+spec fn keeps_record(side: Side) -> Bool {
+  side.calls.size == side.end.call_count()
+    and (every at, made in side.calls { made.call.serial == at })
+}
+
+// The requests on their way are those of the calls that have no job yet, in order.
+spec fn requests_match(caller: Side, callee: Side) -> Bool {
+  requests = caller.all_requests()
+  first = callee.end.job_count()
+
+  not callee.end.is_connected
+    or (first + requests.size <= caller.calls.size
+      and (not caller.end.is_connected or first + requests.size == caller.calls.size)
+      and every at, message in requests {
+        message is :request(number, request)
+          and caller.calls[first + at].request == request
+          and caller.calls[first + at].call.number == number
+          and (caller.end.call_on(number) is none
+            or caller.end.call_on(number)?.serial == first + at)
+      })
+}
+
+// If a waiting call and an open job have the same number, the job is that call's.
+spec fn jobs_match(caller: Side, callee: Side) -> Bool {
+  every number: Number {
+    if caller.end.call_on(number) is some(call) and callee.end.job_on(number) is some(job) {
+      call.serial == job.serial
+    }
+  }
+}
+
+// If a reply is on its way to a waiting call, it was given for that call's job.
+spec fn replies_match(caller: Side, callee: Side) -> Bool {
+  every message in callee.in_flight() {
+    if reply_in(message) is some((number, given)) and caller.end.call_on(number) is some(call) {
+      callee.given.has((call.serial, given))
+    }
+  }
+}
+
+spec fn is_told_truth(here: Side, peer: Side) -> Bool {
+  every event in here.seen + here.end.untaken() { is_true(event, peer) }
+}
+
+spec fn Side.all_requests(self) -> [Sent] {
+  @in_flight().filter(message => message is :request(_, _))
+}
+
+spec fn message_for(number: Number, given: Reply) -> Sent {
+  match given {
+    :progress(progress) => :progress(number, progress)
+    :answer(answer) => :answer(number, answer)
+    :failure(failure) => :failure(number, failure)
+    :stopped => :stopped(number)
+  }
+}
+
+spec fn reply_in(message: Sent) -> (Number, Reply)? {
+  match message {
+    :request(_, _) | :cancel(_) => none
+    :progress(number, progress) => (number, :progress(progress))
+    :answer(number, answer) => (number, :answer(answer))
+    :failure(number, failure) => (number, :failure(failure))
+    :stopped(number) => (number, :stopped)
   }
 }
