@@ -551,6 +551,8 @@ internal spec fn Endpoint.cancels_due(
   self,
   now: MonotonicTime,
 ) -> [Message<Request, Answer, Progress, Failure>] {
+  claim every message in result { message is :cancel(number) and @wait_at(number, now) is none }
+
   @outgoing.due(now).map(call => Message<Request, Answer, Progress, Failure>.cancel(call.number))
 }
 

@@ -14,6 +14,7 @@ pub type Side {
   wire: List<Sent> = [],
   // These record what the user did and saw. A reply is kept with the serial of its job.
   calls: List<Made> = [],
+  canceled: List<Call> = [],
   given: List<(Size, Reply)> = [],
   seen: List<Told> = [],
 }
@@ -40,13 +41,19 @@ pub spec fn reply_could_arrive(caller: Side, callee: Side, number: Number) -> Bo
 
 // Whether an event is true to what the peer's user did. A job has the serial of the call whose
 // request it carries.
-pub spec fn is_true(event: Told, peer: Side) -> Bool {
+pub spec fn is_true(event: Told, here: Side, peer: Side) -> Bool {
   match event {
     :requested(job, request) => peer.calls.get(job.serial)?.request == request
     :progressed(call, progress) => peer.given.has((call.serial, :progress(progress)))
     :ended(call, :answered(answer)) => peer.given.has((call.serial, :answer(answer)))
     :ended(call, :failed(failure)) => peer.given.has((call.serial, :failure(failure)))
-    :ended(_, :canceled | :timed_out | :disconnected) | :unwanted(_) => true
+    :ended(call, :canceled) => here.canceled.has(call) or peer.given.has((call.serial, :stopped))
+    :ended(_, :disconnected) => not here.end.is_connected
+    // The claims of `advance` and `receive` say when this happens.
+    :ended(_, :timed_out) => true
+    // A late cancel never reaches the next job with its number.
+    :unwanted(job) => not here.end.is_connected
+      or (peer.calls.get(job.serial) is some(made) and not peer.end.is_waiting(made.call))
   }
 }
 
@@ -72,8 +79,8 @@ pub fn run(range: NumberRange, steps: [Step]) -> (Side, Side) {
 
   // No call gets another's reply, and no job another's request.
   claim if succeeds {
-    (every event in result.0.seen { is_true(event, result.1) })
-      and (every event in result.1.seen { is_true(event, result.0) })
+    (every event in result.0.seen { is_true(event, result.0, result.1) })
+      and (every event in result.1.seen { is_true(event, result.1, result.0) })
   }
 
   var left = Side { end: End.new(range) }, right = Side { end: End.new(range) }
@@ -135,6 +142,14 @@ fn call(edit here: Side, peer: Side, request: Int, timeouts: Timeouts, now: Mono
   prove jobs_match(here, peer) and jobs_match(peer, here)
   prove replies_match(here, peer)
   prove replies_match(peer, here)
+  prove every message in (old here).in_flight() {
+    not (message is :request(number, _) and number == made.number)
+  }
+
+  prove cancels_match(here, peer)
+  prove cancels_match(peer, here)
+  prove is_told_truth(here, peer)
+  prove is_told_truth(peer, here)
 }
 
 fn cancel(edit here: Side, peer: Side, call: Call) {
@@ -143,7 +158,10 @@ fn cancel(edit here: Side, peer: Side, call: Call) {
   claim are_in_step(here, peer)
   claim agree(here, peer)
 
-  here.end.cancel(call)
+  if not here.end.cancel(call) { return }
+  here.canceled.push(call)
+  proof cancels_count_for_nothing(old here, here, [:cancel(call.number)])
+  proof cancels_still_match(old here, here, peer, [:cancel(call.number)])
 }
 
 fn reply(edit here: Side, peer: Side, job: Job, given: Reply) {
@@ -234,6 +252,7 @@ fn advance(edit here: Side, peer: Side, now: MonotonicTime) {
 
   here.end.advance(now)
   proof cancels_count_for_nothing(old here, here, (old here).end.cancels_due(now))
+  proof cancels_still_match(old here, here, peer, (old here).end.cancels_due(now))
 }
 
 fn disconnect(edit here: Side, peer: Side) {
@@ -285,6 +304,7 @@ fn receive(edit here: Side, edit peer: Side, now: MonotonicTime) {
     == if message is :request(_, _) { [message] + peer.all_requests() } else { peer.all_requests() }
   here.end.receive(message, now)
   spec cancels = if here.end.is_connected { (old here).end.cancels_due(now) } else { [] }
+  prove every cancel in cancels { cancel is :cancel(about) and here.end.call_on(about) is none }
   proof cancels_count_for_nothing(old here, here, cancels)
   prove every other: Number { is_accounted_for(here, peer, other) }
   prove every other: Number { is_accounted_for(peer, here, other) }
@@ -309,6 +329,14 @@ fn receive(edit here: Side, edit peer: Side, now: MonotonicTime) {
   prove jobs_match(peer, here)
   prove replies_match(here, peer)
   prove replies_match(peer, here)
+  proof cancels_still_match(old here, here, old peer, cancels)
+  prove cancels_match(here, peer)
+  prove every at in 0..peer.in_flight().size {
+    peer.in_flight()[at] == (old peer).in_flight()[at + 1]
+  }
+
+  prove (old peer).in_flight()[0] == message
+  prove cancels_match(peer, here)
   prove is_told_truth(peer, here)
   prove is_told_truth(here, peer)
 }
@@ -369,6 +397,8 @@ spec fn agree(one: Side, other: Side) -> Bool {
     and jobs_match(other, one)
     and replies_match(one, other)
     and replies_match(other, one)
+    and cancels_match(one, other)
+    and cancels_match(other, one)
     and is_told_truth(one, other)
     and is_told_truth(other, one)
 }
@@ -396,11 +426,12 @@ spec fn requests_match(caller: Side, callee: Side) -> Bool {
       })
 }
 
-// If a waiting call and an open job have the same number, the job is that call's.
+// An open job has its call's number, and no other call is waiting on that number.
 spec fn jobs_match(caller: Side, callee: Side) -> Bool {
   every number: Number {
-    if caller.end.call_on(number) is some(call) and callee.end.job_on(number) is some(job) {
-      call.serial == job.serial
+    if callee.end.job_on(number) is some(job) {
+      caller.calls.get(job.serial)?.call.number == number
+        and (caller.end.call_on(number) is none or caller.end.call_on(number)?.serial == job.serial)
     }
   }
 }
@@ -414,8 +445,33 @@ spec fn replies_match(caller: Side, callee: Side) -> Bool {
   }
 }
 
+// If a cancel on its way has the number of a waiting call, it's for an earlier call. So it's ahead
+// of the waiting call's request, and will find no job.
+spec fn cancels_match(caller: Side, callee: Side) -> Bool {
+  every at, message in caller.in_flight() {
+    if message is :cancel(number) and caller.end.call_on(number) is not none {
+      not callee.end.owes(number) and every earlier in 0..at {
+        not (caller.in_flight()[earlier] is :request(about, _) and about == number)
+      }
+    }
+  }
+}
+
+proof fn cancels_still_match(before: Side, after: Side, peer: Side, cancels: [Sent]) {
+  require cancels_match(before, peer), after.in_flight() == before.in_flight() + cancels
+  require every message in cancels {
+    message is :cancel(number) and after.end.call_on(number) is none
+  }
+
+  require every number: Number {
+    if before.end.call_on(number) is none { after.end.call_on(number) is none }
+  }
+
+  claim cancels_match(after, peer)
+}
+
 spec fn is_told_truth(here: Side, peer: Side) -> Bool {
-  every event in here.seen + here.end.untaken() { is_true(event, peer) }
+  every event in here.seen + here.end.untaken() { is_true(event, here, peer) }
 }
 
 spec fn Side.all_requests(self) -> [Sent] {
