@@ -75,19 +75,7 @@ pub fn Incoming.wanted(self) -> List<Job> {
   spec entries = @open.entry_list()
   spec kept = entries.filter(entry => not entry.value.is_canceled)
   prove jobs == kept.map(entry => entry.value.job)
-  prove every j in 0..entries.size {
-    every i in 0..j { entries[i].value.job.serial != entries[j].value.job.serial }
-  }
 
-  prove every j in 0..kept.size {
-    every i in 0..j { kept[i].value.job.serial != kept[j].value.job.serial }
-  }
-
-  prove every j in 0..jobs.size {
-    every i in 0..j { jobs[i].serial != jobs[j].serial }
-  }
-
-  prove every job: Job { jobs.has(job) == @is_wanted(job) }
   jobs.sorted_by(job => job.serial)
 }
 

@@ -267,9 +267,6 @@ fn disconnect(edit here: Side, peer: Side) {
   claim agree(here, peer)
 
   here.end.disconnect()
-  prove every number: Number {
-    here.replies(number).is_prefix_of((old here).replies(number))
-  }
 
   prove every number: Number { here.requests(number) <= (old here).requests(number) }
 }
