@@ -1,5 +1,5 @@
-// Fills a wide range with calls, ends them in every way, and then reuses all of its numbers. It
-// would take hours if any step searched the calls.
+// Fills a wide range with calls, ends them in every way, reuses all of its numbers, and then
+// disconnects while it's full. It would take hours if any step searched the calls.
 import awaiting { Endpoint, Job, NumberRange, Timeouts }
 
 type End = Endpoint<Int, Int, Int, Int>
@@ -60,9 +60,31 @@ fn check_outcomes(edit caller: End) {
   if ended != at_once { panic("{ended} calls ended") }
 }
 
+// The deadlines are equal, so calls and jobs alike are reported in the order that they were made.
+fn disconnect_while_full(edit caller: End, edit callee: End, now: MonotonicTime) {
+  for request in 0..at_once {
+    _ = caller.call(request, Timeouts { idle: 1m, total: 1m }, now)
+  }
+
+  deliver(edit caller, edit callee, now)
+  for _ in 0..at_once { _ = callee.next_event() }
+  caller.disconnect()
+  callee.disconnect()
+  for request in 0..at_once {
+    some(:ended(call, :disconnected)) = caller.next_event() else panic("a call wasn't cut off")
+    some(:unwanted(job)) = callee.next_event() else panic("a job wasn't cut off")
+    if call.serial % at_once != request or job.serial != call.serial { panic("the order is wrong") }
+  }
+
+  if caller.next_event() is not none or callee.next_event() is not none {
+    panic("an event was left over")
+  }
+}
+
 fn main() {
   var caller = End.new(numbers), callee = End.new(numbers)
   start = Clock.monotonic()
   for round in 0..2 { run_round(edit caller, edit callee, start + 1h * round) }
   Console.print("{2 * at_once} calls took {Clock.monotonic() - start}")
+  disconnect_while_full(edit caller, edit callee, start + 2h)
 }
