@@ -141,6 +141,20 @@ pub unique type Endpoint<Request: Owned, Answer: Owned, Progress: Owned, Failure
     identical(@events.items(), (old self).events.items())
   }
 
+  // Nor can any other change what's sent. A new one that does also needs an Action in proved.stet.
+  claim every pub method except [
+    advance,
+    answer,
+    call,
+    cancel,
+    disconnect,
+    next_message,
+    receive,
+    reject,
+    report,
+    stop,
+  ] { identical(@outbox.items(), (old self).outbox.items()) }
+
   // A job that's over stays over, even once the peer has used its number again.
   claim every pub method {
     every job: Job {
@@ -180,7 +194,6 @@ pub fn Endpoint.next_message(edit self) -> Message<Request, Answer, Progress, Fa
 // Returns the oldest event that hasn't been returned yet.
 pub fn Endpoint.next_event(edit self) -> Event<Request, Answer, Progress, Failure>? {
   claim (result is none) == (old @events).is_empty()
-  claim identical(@outbox.items(), (old @outbox).items())
   claim if result is some(event) {
     identical((old @events).items(), [event] + @events.items())
   } else {
