@@ -6,6 +6,7 @@ SPEC.md is a short brief. These are the choices that its owner might make differ
 - **What may be assumed of the connection?** That it delivers messages once and in order, or breaks, as TCP does. If messages could be repeated or overtaken, no number would ever be safe to reuse.
 - **What if the peer never confirms an abandoned call?** Its number stays held for as long as the connection lasts. A peer that hangs can use up every number, and then new calls are refused. Giving up on it is left to the user.
 - **What confirms that a call is finished?** Any last reply: an answer, a failure, or word that the work has stopped. The peer's program sends it, and not the package, since only the program knows when its work has stopped.
+- **Should an Endpoint refuse a Call or a Job from another one?** It doesn't, since it has no identity of its own. So a worker that outlives a connection, and answers its old Job on the new Endpoint, can answer some other call, which would break rules 2 and 6. README.md tells users not to. To refuse it, `Endpoint.new` would need an id from its user or a random one.
 - **Who wins a tie between a reply and a deadline?** The deadline. A reply that's received at or after it is too late, even if nothing had timed the call out yet.
 
 ## Rules that must always hold

@@ -74,24 +74,38 @@ With a real connection, wait for a message or for `next_deadline()`, whichever c
 - **A connection that delivers each message once and in order,** or breaks. Send messages in the order that `next_message` returns them.
 - **The same range at both ends.** Numbers are u32s. Each direction has the whole range to itself, so its size also limits how many jobs the peer can open.
 - **Finish every job, even an unwanted one.** A call that's canceled or times out ends at once, but its number is held until the peer finishes the job. A late answer frees the number and is dropped, so the work may have been done.
+- **Call `disconnect` when the connection ends.** The peer's Endpoint sends no word of its own disconnect. Until you call it, your calls just time out, and their numbers stay held.
 - **A new Endpoint for each connection.** Use a `Call` or a `Job` only with the Endpoint that it came from. Nothing checks this, and another Endpoint could take it for one of its own.
 
 ## What's proved
-Whatever you and the peer do:
+Of one Endpoint, whatever you and the peer do:
 - Every call is either still waiting or has exactly one `:ended` event. None is waiting after `disconnect`.
 - Progress never moves a call's deadline past its hard deadline, or brings it closer. `advance` and `receive` end every call whose deadline has come. Only `cancel`, `disconnect` or a last reply ends one sooner.
-- An answer or a failure that's in time goes, unchanged, to the call that has its number.
+- Each call gets the outcome that fits how it ended. It's reported as timed out exactly if `advance` or `receive` finds that its deadline has come, and calls that are due together end in the order of their deadlines.
+- A call that you cancel, or that times out, sends exactly one cancel. Requests, progress and last replies are sent once, with the right number and an unchanged payload. Messages and events come out oldest first, and none is lost, except that `disconnect` drops the unsent messages.
+- An answer, a failure or a report that's in time goes, unchanged, to the call that has its number.
+- `next_deadline` is exactly the earliest deadline of any waiting call. After `advance(now)` it's later than now, or none, so a loop that sleeps until then doesn't spin.
 - A new call never gets a number that's held, and only a last reply from the peer frees one. A call is refused only if every number is held or the connection has ended.
+- A job is reported as unwanted once, if the peer cancels it or you disconnect while it's still wanted, and at no other time. After `disconnect`, no job is open, nothing is sent and messages change nothing.
 - Canceling a call that has ended, or replying to a job that you've finished, changes nothing, even once its number has been reused.
 
-And of two connected Endpoints, whatever their users do and however late messages arrive (proved.stet):
-- A number is held exactly while a reply with it could still arrive. So it's neither reused too soon nor leaked.
+And of two Endpoints, whatever their users do and however late messages arrive (proved.stet). Either end may disconnect at any point while the other carries on, and what it had sent may or may not arrive:
+- You never get another call's answer. Each answer, failure and report that a call gets was given for that call's own job, and each job has its own call's request.
+- A late cancel never reaches the next job with its number. While an end is connected, it's only told that a job is unwanted if that job's own call has ended. A call only ends as canceled if you canceled it or the peer stopped its job.
+- A number is held while a reply with it could still arrive, so it's never reused too soon. Until one end disconnects, it's held for no longer than that, so none leaks.
 - Neither ever reports a violation.
 
-The proofs are checked with Int for each payload, which the package only passes on. Its own code is proved not to panic, apart from the counters of calls and jobs, which stop at 2^56.
+### Where the proofs stop
+- The two-endpoint proof assumes that both ends have the same range, and that messages arrive once and in order, or stop arriving. It passes them as values, and not as JSON or bytes.
+- It doesn't say that a message ever arrives, or that the peer ever finishes a job.
+- Nothing covers a `Call` or a `Job` that's kept from an earlier connection. A new Endpoint takes it for its own one with the same serial and number, if there is one.
+- The proofs are checked with Int for each payload, which the package only passes on. They rely on the claims of std, such as those of its SortedMap.
+- The package's own code is proved not to panic, apart from the counters of calls and jobs, which stop at 2^56.
 
 ## What's only tested
-- That timeouts, disconnects and stopped jobs get the right outcome, the order of events, and what a job's side is told about cancels and disconnects. These are compared with a plain model, under a peer that may send anything.
-- That each payload gets from one end to the right call or job at the other, with two Endpoints calling each other at once.
 - The JSON and the bytes of each message.
-- A million calls open at once, which takes about 3 microseconds a call for both ends together.
+- Which `Violation` a bad message gets. That it gets one is proved.
+- Payloads that can't be copied.
+- Speed: a million calls open at once take about 3 microseconds a call for both ends together. The same test disconnects with that many open.
+
+The tests also compare an Endpoint with a plain model, under a peer that may send anything, before and after a disconnect. And they run two Endpoints that call each other at once, including after one has disconnected.
