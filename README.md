@@ -8,6 +8,7 @@ Add the package with `stet add PATH/TO/THIS/FOLDER local/awaiting`. This program
 
 ```stet
 import local/awaiting { Endpoint, NumberRange, Timeouts }
+import uuid
 
 // These are your own types for a request, an answer, a report of progress and a failure.
 type Link = Endpoint<Text, Int, u8, Text>
@@ -39,7 +40,8 @@ fn handle_events(edit link: Link) {
 
 fn main() {
   numbers = NumberRange { first: 1, last: 255 }
-  var client = Link.new(numbers), server = Link.new(numbers)
+  var client = Link.new(numbers, uuid.v4(Random.bytes(16)))
+  var server = Link.new(numbers, uuid.v4(Random.bytes(16)))
 
   // This times out after 5 seconds with no progress, and after a minute whatever happens.
   call = client.call("hello", Timeouts { idle: 5s, total: 1m }, Clock.monotonic())

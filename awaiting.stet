@@ -9,6 +9,7 @@ must only panic explicitly
 
 import bytes { Bytes }
 import json { Json }
+import uuid { Uuid }
 import ./incoming { Incoming }
 import ./numbers
 import ./outgoing { Outgoing, Wait }
@@ -79,6 +80,7 @@ Violation is Shown {
 
 // One end of a connection. It's unique, since a copy would give out the same numbers again.
 pub unique type Endpoint<Request: Owned, Answer: Owned, Progress: Owned, Failure: Owned> {
+  pub readonly id: Uuid,
   pub readonly is_connected: Bool,
   outgoing: Outgoing,
   incoming: Incoming,
@@ -110,7 +112,7 @@ pub unique type Endpoint<Request: Owned, Answer: Owned, Progress: Owned, Failure
     }
   }
 
-  claim every pub method { @range() == (old self).range() }
+  claim every pub method { @id == (old self).id and @range() == (old self).range() }
 
   // A waiting call's hard deadline never moves, and its deadline never comes closer.
   claim every pub method {
@@ -163,12 +165,15 @@ pub unique type Endpoint<Request: Owned, Answer: Owned, Progress: Owned, Failure
   }
 
 // Both ends have to use the same range. Its size is the most calls that each can have open at once.
-pub fn Endpoint.new(range: NumberRange) -> Endpoint<Request, Answer, Progress, Failure> {
-  claim result.is_connected and result.range() == range
+//
+// Give each endpoint an id of its own, as in `uuid.v4(Random.bytes(16))`. It's never sent.
+pub fn Endpoint.new(range: NumberRange, id: Uuid) -> Endpoint<Request, Answer, Progress, Failure> {
+  claim result.is_connected and result.range() == range and result.id == id
   claim result.outbox.is_empty() and result.events.is_empty()
   claim every number: Number { not result.holds(number) and not result.owes(number) }
 
   Endpoint {
+    id,
     is_connected: true,
     outgoing: Outgoing(range),
     incoming: Incoming(),

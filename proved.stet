@@ -2,9 +2,11 @@
 // endpoints and lets them do anything, in any order and at any times. Either may disconnect, and
 // the other isn't told.
 //
-// The claims on `run` are the results, and proofs/pair.stet says why they hold.
+// The claims on `run` are the results, and proofs/pair.stet says why they hold. The two functions
+// after it are about a call or a job that's taken to some other endpoint.
 part proofs/pair
 
+import uuid { Uuid }
 import ./awaiting { Call, Endpoint, Event, Job, Message, Number, NumberRange, Timeouts }
 
 pub type End = Endpoint<Int, Int, Int, Int>
@@ -61,7 +63,7 @@ pub spec fn is_true(event: Told, here: Side, peer: Side) -> Bool {
   }
 }
 
-pub fn run(range: NumberRange, steps: [Step]) -> (Side, Side) {
+pub fn run(range: NumberRange, left_id: Uuid, right_id: Uuid, steps: [Step]) -> (Side, Side) {
   // Neither end ever accuses the other of a violation.
   claim succeeds
 
@@ -87,7 +89,7 @@ pub fn run(range: NumberRange, steps: [Step]) -> (Side, Side) {
       and (every event in result.1.seen { is_true(event, result.1, result.0) })
   }
 
-  var left = Side { end: End.new(range) }, right = Side { end: End.new(range) }
+  var left = Side { end: End.new(range, left_id) }, right = Side { end: End.new(range, right_id) }
   for step in steps {
     invariant are_in_step(left, right) and agree(left, right)
 
@@ -98,6 +100,26 @@ pub fn run(range: NumberRange, steps: [Step]) -> (Side, Side) {
   }
 
   (left, right)
+}
+
+// A call means nothing to any endpoint but the one that made it, whatever either has been through.
+pub fn use_call_elsewhere(owner: End, call: Call, edit other: End) -> Bool {
+  proved require owner.was_made(call) and other.id != owner.id
+
+  claim not result and identical(other, old other)
+  claim not other.was_made(call)
+
+  other.is_waiting(call) or other.cancel(call)
+}
+
+// Nor does a job. Its owner is as it was at any time while the job was open, so that it may since
+// have finished the job, or disconnected.
+pub fn use_job_elsewhere(owner: End, job: Job, edit other: End, given: Reply) -> Bool {
+  proved require owner.job_on(job.number) == job and other.id != owner.id
+
+  claim not result and identical(other, old other)
+
+  other.is_wanted(job) or give(edit other, job, given)
 }
 
 fn act(edit here: Side, edit peer: Side, action: Action) {

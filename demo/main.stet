@@ -3,6 +3,7 @@
 // so that the demo runs at once. A real program would use a socket and Clock.monotonic().
 import awaiting { Call, Endpoint, Job, Message, NumberRange, Timeouts }
 import json
+import uuid
 
 type Request = print(pages: Int) | order_toner
 
@@ -16,10 +17,14 @@ type Printing { job: Job, pages_left: Int }
 
 type Device {
   name: Text,
-  link: Link = Link.new(numbers),
+  link: Link,
   // What each waiting call is for. A Call can be a key for whatever you need when it ends.
   titles: Map<Call, Text> = Map(),
   printing: List<Printing> = [],
+}
+
+fn Device.new(name: Str) -> Device {
+  Device { name, link: Link.new(numbers, uuid.v4(Random.bytes(16))) }
 }
 
 fn Device.ask(edit self, title: Str, take request: Request, now: MonotonicTime) -> ignorable Call? {
@@ -99,7 +104,7 @@ fn run_for(seconds: Int, edit office: Device, edit printer: Device, edit now: Mo
 }
 
 fn main() {
-  var office = Device { name: "office" }, printer = Device { name: "printer" }
+  var office = Device("office"), printer = Device("printer")
   var now = Clock.monotonic()
 
   office.ask("the letter", :print(2), now)

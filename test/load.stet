@@ -1,6 +1,7 @@
 // Fills a wide range with calls, ends them in every way, reuses all of its numbers, and then
 // disconnects while it's full. It would take hours if any step searched the calls.
 import awaiting { Endpoint, Job, NumberRange, Timeouts }
+import uuid
 
 type End = Endpoint<Int, Int, Int, Int>
 
@@ -82,7 +83,8 @@ fn disconnect_while_full(edit caller: End, edit callee: End, now: MonotonicTime)
 }
 
 fn main() {
-  var caller = End.new(numbers), callee = End.new(numbers)
+  var caller = End.new(numbers, uuid.v4(Random.bytes(16)))
+  var callee = End.new(numbers, uuid.v4(Random.bytes(16)))
   start = Clock.monotonic()
   for round in 0..2 { run_round(edit caller, edit callee, start + 1h * round) }
   Console.print("{2 * at_once} calls took {Clock.monotonic() - start}")

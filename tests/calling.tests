@@ -1,5 +1,5 @@
 import awaiting { Endpoint, NumberRange }
-import ./helpers { endpoint_with, events_of, fixed, messages_of, start }
+import ./helpers { endpoint_with, events_of, fixed, messages_of, new_id, start }
 
 test "replies find their calls in any order" {
   var endpoint = endpoint_with(9)
@@ -41,8 +41,8 @@ unique type Parcel { grams: Int }
 
 test "a payload can be a value that can't be copied, or nothing" {
   numbers = NumberRange { first: 0, last: 0 }
-  var sender = Endpoint<Parcel, Parcel, (), ()>.new(numbers)
-  var depot = Endpoint<Parcel, Parcel, (), ()>.new(numbers)
+  var sender = Endpoint<Parcel, Parcel, (), ()>.new(numbers, new_id())
+  var depot = Endpoint<Parcel, Parcel, (), ()>.new(numbers, new_id())
   _ = sender.call(Parcel { grams: 90 }, fixed(1m), start)
   while sender.next_message() is some(message) { depot.receive(message, start) }
   if depot.next_event() is some(:requested(job, parcel)) { depot.answer(job, parcel) }

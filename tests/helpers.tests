@@ -1,4 +1,5 @@
 import awaiting { Endpoint, Event, Job, Message, Number, NumberRange, Timeouts }
+import uuid { Uuid }
 
 // The four payloads have different types, so that a mix-up doesn't compile.
 pub type Problem = busy | unknown
@@ -12,11 +13,13 @@ pub const start = MonotonicTime.distant_past() + 1h
 // Returns timeouts that progress can't extend.
 pub fn fixed(timeout: Duration) -> Timeouts { Timeouts { idle: timeout, total: timeout } }
 
+pub fn new_id() -> Uuid { uuid.v4(Random.bytes(16)) }
+
 // Returns an endpoint whose numbers are 1 to last.
 pub fn endpoint_with(last: Number) -> TestEndpoint {
   require last >= 1
 
-  TestEndpoint.new(NumberRange { first: 1, last })
+  TestEndpoint.new(NumberRange { first: 1, last }, new_id())
 }
 
 pub fn messages_of(edit endpoint: TestEndpoint) -> List<TestMessage> {

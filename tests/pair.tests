@@ -2,7 +2,7 @@
 // request is different, and its replies quote it, so a reply that reaches the wrong call shows.
 import awaiting { Call, Endpoint, Job, Message, Number, NumberRange, Timeouts }
 import random
-import ./helpers { start }
+import ./helpers { new_id, start }
 
 const numbers = NumberRange { first: 1, last: 2 }
 const timeouts = Timeouts { idle: 2s, total: 5s }
@@ -12,12 +12,14 @@ type Made { call: Call, at: MonotonicTime, endings: Int = 0, was_abandoned: Bool
 type Work { job: Job, request: Int, is_finished: Bool = false }
 
 type Side {
-  endpoint: Endpoint<Int, Int, Int, Int> = Endpoint.new(numbers),
+  endpoint: Endpoint<Int, Int, Int, Int>,
   made: List<Made> = [],
   work: List<Work> = [],
   // What this side has sent, and the other has yet to receive.
   wire: Deque<Message<Int, Int, Int, Int>> = Deque(),
 }
+
+fn Side.new() -> Side { Side { endpoint: Endpoint.new(numbers, new_id()) } }
 
 // A pick counts back from the newest call or job, whether or not it's over.
 type Pick = u8 where it <= 2
@@ -116,7 +118,7 @@ fn Side.disconnect(edit self, peer: Side, now: MonotonicTime) {
   expect @made.all(made => made.endings == 1)
 }
 
-type Pair { left: Side = Side {}, right: Side = Side {}, now: MonotonicTime = start }
+type Pair { left: Side, right: Side, now: MonotonicTime = start }
 type Step = left(Action) | right(Action) | pass_second
 type Ending = settle | disconnect
 
@@ -143,7 +145,7 @@ fn Side.expect_every_number_free(edit self, now: MonotonicTime) {
 }
 
 fn run(steps: [Step], ending: Ending) {
-  var pair = Pair {}
+  var pair = Pair { left: Side(), right: Side() }
   for step in steps { pair.take_step(step) }
 
   match ending {
@@ -182,7 +184,7 @@ test "the same holds of a long, busy connection" (seed: u64, ending: Ending) {
 
 // The right end is never told, so it goes on calling, replying and taking what's on the wire.
 fn run_with_left_gone(before: [Step], after: [Step]) {
-  var pair = Pair {}
+  var pair = Pair { left: Side(), right: Side() }
   for step in before { pair.take_step(step) }
   pair.left.disconnect(pair.right, pair.now)
   on_wire = pair.left.wire.size
