@@ -6,7 +6,7 @@ SPEC.md is a short brief. These are the choices that its owner might make differ
 - **What may be assumed of the connection?** That it delivers messages once and in order, or breaks, as TCP does. If messages could be repeated or overtaken, no number would ever be safe to reuse.
 - **What if the peer never confirms an abandoned call?** Its number stays held for as long as the connection lasts. A peer that hangs can use up every number, and then new calls are refused. Giving up on it is left to the user.
 - **What confirms that a call is finished?** Any last reply: an answer, a failure, or word that the work has stopped. The peer's program sends it, and not the package, since only the program knows when its work has stopped.
-- **Should an Endpoint refuse a Call or a Job from another one?** It doesn't, since it has no identity of its own. So a worker that outlives a connection, and answers its old Job on the new Endpoint, can answer some other call, which would break rules 2 and 6. README.md tells users not to. To refuse it, `Endpoint.new` would need an id from its user or a random one.
+- **Who picks an Endpoint's id?** Its user, who has to give each one a different id, or rules 2 and 6 can break across connections. `Endpoint.new` could draw a random one itself, which nobody could get wrong, but then every program would have to grant the package `Random`.
 - **Who wins a tie between a reply and a deadline?** The deadline. A reply that's received at or after it is too late, even if nothing had timed the call out yet.
 
 ## Rules that must always hold
@@ -15,7 +15,7 @@ SPEC.md is a short brief. These are the choices that its owner might make differ
 3. Progress never keeps my call waiting past its hard deadline.
 4. My call never times out early.
 5. A call is refused only if every number is in use or the connection is gone, so numbers don't leak.
-6. Canceling or answering something that's already over never touches the newer call that has its number.
+6. Canceling or answering something that's already over never touches the newer call that has its number, on this connection or any other.
 
 ## Other rules
 - A call that's refused has no outcome, and sends nothing. It isn't queued.

@@ -60,6 +60,7 @@ With a real connection, wait for a message or for `next_deadline()`, whichever c
 
 | Method | What it does |
 |-|-|
+| `Endpoint.new(range, id)` | Makes one end of a connection. Each of its calls and jobs has that id as its `endpoint`. The id is never sent. |
 | `call(request, timeouts, now)` | Starts a call, and returns a `Call`, which can be a Map's key. It fails if every number is in use or the connection has ended, which `can_call()` tells you first. |
 | `cancel(call)` | Ends a call at once, and asks the peer to stop. |
 | `report(job, progress)` | Reports progress on a `Job`, which is one of the peer's calls. That restarts its idle timeout. |
@@ -70,14 +71,14 @@ With a real connection, wait for a message or for `next_deadline()`, whichever c
 | `disconnect()` | Ends every call and job, and drops unsent messages. Later messages are ignored. |
 | `next_message()`, `next_event()` | Return what to send and what has happened, oldest first. Both queues grow until you take from them. |
 
-`cancel`, `report`, `answer`, `reject` and `stop` return false, and do nothing, if the call or job is already over. A step takes time logarithmic in the number of waiting calls, for each call that it touches. Memory depends on how many calls were open at once, and not on the size of the range.
+`cancel`, `report`, `answer`, `reject` and `stop` return false, and do nothing, if the call or job is already over, or is another Endpoint's. A step takes time logarithmic in the number of waiting calls, for each call that it touches. Memory depends on how many calls were open at once, and not on the size of the range.
 
 ## What it needs from you
 - **A connection that delivers each message once and in order,** or breaks. Send messages in the order that `next_message` returns them.
 - **The same range at both ends.** Numbers are u32s. Each direction has the whole range to itself, so its size also limits how many jobs the peer can open.
 - **Finish every job, even an unwanted one.** A call that's canceled or times out ends at once, but its number is held until the peer finishes the job. A late answer frees the number and is dropped, so the work may have been done.
 - **Call `disconnect` when the connection ends.** The peer's Endpoint sends no word of its own disconnect. Until you call it, your calls just time out, and their numbers stay held.
-- **A new Endpoint for each connection.** Use a `Call` or a `Job` only with the Endpoint that it came from. Nothing checks this, and another Endpoint could take it for one of its own.
+- **A new Endpoint for each connection, with a new id.** A random one will do. Then a worker that outlives its connection can't answer a call on the next. Two Endpoints with the same id can take each other's calls and jobs for their own.
 
 ## What's proved
 Of one Endpoint, whatever you and the peer do:
@@ -90,6 +91,7 @@ Of one Endpoint, whatever you and the peer do:
 - A new call never gets a number that's held, and only a last reply from the peer frees one. A call is refused only if every number is held or the connection has ended.
 - A job is reported as unwanted once, if the peer cancels it or you disconnect while it's still wanted, and at no other time. After `disconnect`, no job is open, nothing is sent and messages change nothing.
 - Canceling a call that has ended, or replying to a job that you've finished, changes nothing, even once its number has been reused.
+- So does using a call or a job that came from an Endpoint with a different id, and it's never said to be waiting or wanted.
 
 And of two Endpoints, whatever their users do and however late messages arrive (proved.stet). Either end may disconnect at any point while the other carries on, and what it had sent may or may not arrive:
 - You never get another call's answer. Each answer, failure and report that a call gets was given for that call's own job, and each job has its own call's request.
@@ -100,7 +102,7 @@ And of two Endpoints, whatever their users do and however late messages arrive (
 ### Where the proofs stop
 - The two-endpoint proof assumes that both ends have the same range, and that messages arrive once and in order, or stop arriving. It passes them as values, and not as JSON or bytes.
 - It doesn't say that a message ever arrives, or that the peer ever finishes a job.
-- Nothing covers a `Call` or a `Job` that's kept from an earlier connection. A new Endpoint takes it for its own one with the same serial and number, if there is one.
+- Nothing checks that you give each Endpoint a different id.
 - The proofs are checked with Int for each payload, which the package only passes on. They rely on the claims of std, such as those of its SortedMap.
 - The package's own code is proved not to panic, apart from the counters of calls and jobs, which stop at 2^56.
 
@@ -108,6 +110,6 @@ And of two Endpoints, whatever their users do and however late messages arrive (
 - The JSON and the bytes of each message.
 - Which `Violation` a bad message gets. That it gets one is proved.
 - Payloads that can't be copied.
-- Speed: a million calls open at once take about 3 microseconds a call for both ends together. The same test disconnects with that many open.
+- Speed: a million calls open at once take about 3.5 microseconds a call for both ends together. The same test disconnects with that many open.
 
 The tests also compare an Endpoint with a plain model, under a peer that may send anything, before and after a disconnect. And they run two Endpoints that call each other at once, including after one has disconnected.

@@ -102,6 +102,12 @@ pub unique type Endpoint<Request: Owned, Answer: Owned, Progress: Owned, Failure
     @outbox.is_empty() and every number: Number { not @owes(number) }
   }
 
+  // Its calls and its jobs all have its id.
+  claim every call in @made { call.endpoint == @id }
+  claim every number: Number {
+    if @job_on(number) is some(job) { job.endpoint == @id }
+  }
+
   // A call that has ended stays ended, and only these four methods can end one.
   claim every pub method {
     every call: Call { @endings(call) >= (old self).endings(call) }
@@ -166,7 +172,8 @@ pub unique type Endpoint<Request: Owned, Answer: Owned, Progress: Owned, Failure
 
 // Both ends have to use the same range. Its size is the most calls that each can have open at once.
 //
-// Give each endpoint an id of its own, as in `uuid.v4(Random.bytes(16))`. It's never sent.
+// Give each endpoint an id of its own, as in `uuid.v4(Random.bytes(16))`. That's how it tells its
+// calls and jobs from those of other connections, and it's never sent.
 pub fn Endpoint.new(range: NumberRange, id: Uuid) -> Endpoint<Request, Answer, Progress, Failure> {
   claim result.is_connected and result.range() == range and result.id == id
   claim result.outbox.is_empty() and result.events.is_empty()
@@ -292,7 +299,7 @@ pub fn Endpoint.call(
   }
 
   if not @is_connected { fail :disconnected }
-  call = @outgoing.start(timeouts, now) else fail :no_free_number
+  call = @outgoing.start(@id, timeouts, now) else fail :no_free_number
   @made = proof_only(@made + [call])
   @outbox.push_back(:request(call.number, request))
   call
@@ -440,7 +447,7 @@ pub fn Endpoint.receive(
     is_new = @is_connected
       and succeeds
       and (old message) is :request(number, _)
-      and job == (old @incoming).next_job(number)
+      and job == (old @incoming).next_job(@id, number)
     is_canceled = (old message) is :cancel(number) and number == job.number
 
     @incoming.is_open(job) == (is_new or (old @incoming).is_open(job))
@@ -499,7 +506,7 @@ fn Endpoint.receive_request(edit self, number: Number, take request: Request) fa
 
   // The range is what limits the number of jobs that a peer can make this end keep.
   if not @outgoing.range().has(number) { fail :out_of_range(number) }
-  job = @incoming.start(number) else fail :number_in_use(number)
+  job = @incoming.start(@id, number) else fail :number_in_use(number)
   @events.push_back(:requested(job, request))
 }
 
@@ -583,7 +590,7 @@ spec fn Endpoint.events_for(
 ) -> [Event<Request, Answer, Progress, Failure>] {
   match message {
     :request(number, request) if not @is_violated_by(message) => [
-      :requested(@incoming.next_job(number), request),
+      :requested(@incoming.next_job(@id, number), request),
     ]
     :cancel(number) if @incoming.job_on(number) is some(job) and @is_wanted(job) => [:unwanted(job)]
     :progress(number, progress) if @wait_at(number, now) is some(wait) => [

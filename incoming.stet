@@ -1,10 +1,11 @@
 // The peer's calls that this end has yet to finish. Payloads never come here.
+import uuid { Uuid }
 import ./numbers { Number }
 
 // Refers to one of the peer's calls. The peer reuses numbers and serials aren't reused, so a Job
-// that's kept after its end never refers to a later one. Use it only with the endpoint that it came
-// from.
-pub type Job { pub readonly serial: Size, pub readonly number: Number }
+// that's kept after its end never refers to a later one. It has its endpoint's id, so no other
+// endpoint takes it for its own.
+pub type Job { pub readonly serial: Size, pub readonly number: Number, pub readonly endpoint: Uuid }
 
 pub Job is Equal
 
@@ -30,9 +31,9 @@ pub fn Incoming.is_wanted(self, job: Job) -> Bool {
 }
 
 // Opens a job, or returns none if one with that number is open already.
-pub fn Incoming.start(edit self, number: Number) -> Job? {
+pub fn Incoming.start(edit self, endpoint: Uuid, number: Number) -> Job? {
   if @owes(number) { return none }
-  job = Job { serial: @next_serial, number }
+  job = Job { serial: @next_serial, number, endpoint }
   @next_serial += 1
   @open[number] = OpenJob { job, is_canceled: false }
   job
@@ -83,7 +84,9 @@ pub fn Incoming.wanted(self) -> List<Job> {
 pub spec fn Incoming.job_on(self, number: Number) -> Job? { @open.get(number)?.job }
 
 // The job that the peer's next request would open.
-pub spec fn Incoming.next_job(self, number: Number) -> Job { Job { serial: @next_serial, number } }
+pub spec fn Incoming.next_job(self, endpoint: Uuid, number: Number) -> Job {
+  Job { serial: @next_serial, number, endpoint }
+}
 
 // Whether a job can never be open again.
 pub spec fn Incoming.is_over(self, job: Job) -> Bool {

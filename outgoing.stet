@@ -1,13 +1,18 @@
 // The calls that this end has made, the numbers that they hold, and their deadlines. Payloads never
 // come here.
 import sorted { SortedMap }
+import uuid { Uuid }
 import ./numbers { Number, NumberRange, Pool }
 
 // Refers to one call. Numbers are reused and serials aren't, so a Call that's kept after its end
-// never refers to a later one. Use it only with the endpoint that it came from.
-pub type Call { pub readonly serial: Size, pub readonly number: Number }
+// never refers to a later one. It has its endpoint's id, so no other endpoint takes it for its own.
+pub type Call {
+  pub readonly serial: Size,
+  pub readonly number: Number,
+  pub readonly endpoint: Uuid,
+}
 
-// Calls are ordered by when they were made.
+// One endpoint's calls are ordered by when they were made.
 pub Call is Equal, Ordered
 
 // A call times out once it has gone for `idle` with no report of progress, or has run for `total`
@@ -154,19 +159,20 @@ pub fn Outgoing.earliest(self) -> (MonotonicTime, Call)? {
 }
 
 // Numbers a new call, or returns none if every number is held.
-pub fn Outgoing.start(edit self, timeouts: Timeouts, now: MonotonicTime) -> Call? {
+pub fn Outgoing.start(edit self, endpoint: Uuid, timeouts: Timeouts, now: MonotonicTime) -> Call? {
   claim (result is none) == (old self).is_full()
   claim match result {
     none => identical(self, old self)
     some(call) => call.serial == old @next_serial
       and @next_serial == call.serial + 1
+      and call.endpoint == endpoint
       and @range().has(call.number)
       and not (old self).holds(call.number)
       and @wait_on(call.number) == Wait(call, timeouts, now)
       and @differs_only_at(call.number, old self)
   }
 
-  call = Call { serial: @next_serial, number: try @pool.acquire() }
+  call = Call { serial: @next_serial, number: try @pool.acquire(), endpoint }
   @next_serial += 1
   wait = Wait(call, timeouts, now)
   @held[call.number] = :waiting(wait)
