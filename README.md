@@ -92,6 +92,7 @@ Of one Endpoint, whatever you and the peer do:
 - A job is reported as unwanted once, if the peer cancels it or you disconnect while it's still wanted, and at no other time. After `disconnect`, no job is open, nothing is sent and messages change nothing.
 - Canceling a call that has ended, or replying to a job that you've finished, changes nothing, even once its number has been reused.
 - So does using a call or a job that came from an Endpoint with a different id, and it's never said to be waiting or wanted.
+- No method panics, apart from two limits that are given below.
 
 And of two Endpoints, whatever their users do and however late messages arrive (proved.stet). Either end may disconnect at any point while the other carries on, and what it had sent may or may not arrive:
 - You never get another call's answer. Each answer, failure and report that a call gets was given for that call's own job, and each job has its own call's request.
@@ -104,7 +105,7 @@ And of two Endpoints, whatever their users do and however late messages arrive (
 - It doesn't say that a message ever arrives, or that the peer ever finishes a job.
 - Nothing checks that you give each Endpoint a different id.
 - The proofs are checked with Int for each payload, which the package only passes on. They rely on the claims of std, such as those of its SortedMap.
-- The package's own code is proved not to panic, apart from the counters of calls and jobs, which stop at 2^56.
+- Two panics are allowed: the counters of calls and jobs stop at 2^56, and std's SortedMap at 2^48 entries, which is more than any range has numbers. Running out of memory isn't covered.
 
 ## What's only tested
 - The JSON and the bytes of each message.

@@ -9,6 +9,7 @@ must only panic explicitly
 
 import bytes { Bytes }
 import json { Json }
+import sorted
 import uuid { Uuid }
 import ./incoming { Incoming }
 import ./numbers
@@ -175,6 +176,7 @@ pub unique type Endpoint<Request: Owned, Answer: Owned, Progress: Owned, Failure
 // Give each endpoint an id of its own, as in `uuid.v4(Random.bytes(16))`. That's how it tells its
 // calls and jobs from those of other connections, and it's never sent.
 pub fn Endpoint.new(range: NumberRange, id: Uuid) -> Endpoint<Request, Answer, Progress, Failure> {
+  claim never panics
   claim result.is_connected and result.range() == range and result.id == id
   claim result.outbox.is_empty() and result.events.is_empty()
   claim every number: Number { not result.holds(number) and not result.owes(number) }
@@ -193,6 +195,7 @@ pub fn Endpoint.new(range: NumberRange, id: Uuid) -> Endpoint<Request, Answer, P
 
 // Returns the next message to send. Send them all, in this order.
 pub fn Endpoint.next_message(edit self) -> Message<Request, Answer, Progress, Failure>? {
+  claim never panics
   claim (result is none) == (old @outbox).is_empty()
   claim if result is some(message) {
     identical((old @outbox).items(), [message] + @outbox.items())
@@ -205,6 +208,7 @@ pub fn Endpoint.next_message(edit self) -> Message<Request, Answer, Progress, Fa
 
 // Returns the oldest event that hasn't been returned yet.
 pub fn Endpoint.next_event(edit self) -> Event<Request, Answer, Progress, Failure>? {
+  claim never panics
   claim (result is none) == (old @events).is_empty()
   claim if result is some(event) {
     identical((old @events).items(), [event] + @events.items())
@@ -222,6 +226,7 @@ pub fn Endpoint.next_event(edit self) -> Event<Request, Answer, Progress, Failur
 
 // Returns when `advance` next has to be called, or none if no call is waiting.
 pub fn Endpoint.next_deadline(self) -> MonotonicTime? {
+  claim never panics
   claim every call: Call {
     if @wait_of(call) is some(wait) { result is some(deadline) and deadline <= wait.deadline }
   }
@@ -237,6 +242,7 @@ pub fn Endpoint.next_deadline(self) -> MonotonicTime? {
 // Times out each call whose deadline is at or before now, earliest first. As with `cancel`, the
 // peer is asked to stop, and the call's number is held back.
 pub fn Endpoint.advance(edit self, now: MonotonicTime) {
+  claim never panics
   claim terminates
   claim every number: Number { @outgoing.wait_on(number) == (old self).wait_at(number, now) }
 
@@ -259,6 +265,7 @@ pub fn Endpoint.advance(edit self, now: MonotonicTime) {
 
 // Whether `call` would succeed.
 pub fn Endpoint.can_call(self) -> Bool {
+  claim never panics
   claim result
     == (@is_connected and not every number: Number {
       if @range().has(number) { @holds(number) }
@@ -268,7 +275,11 @@ pub fn Endpoint.can_call(self) -> Bool {
 }
 
 // Whether a call has yet to end.
-pub fn Endpoint.is_waiting(self, call: Call) -> Bool { @outgoing.is_waiting(call) }
+pub fn Endpoint.is_waiting(self, call: Call) -> Bool {
+  claim never panics
+
+  @outgoing.is_waiting(call)
+}
 
 // Starts a call, whose outcome will come as one `:ended` event.
 pub fn Endpoint.call(
@@ -277,6 +288,8 @@ pub fn Endpoint.call(
   timeouts: Timeouts,
   now: MonotonicTime,
 ) -> Call fails Refusal {
+  // The second of these comes at 2^48 waiting calls, which is more than any range has numbers.
+  claim never panics except [numbers.count_up, sorted.SortedMap.count_one_more]
   claim succeeds == (old self).can_call()
   claim if succeeds {
     @made == old @made + [result] and not (old self).was_made(result)
@@ -308,6 +321,7 @@ pub fn Endpoint.call(
 // Ends a call as canceled, and asks the peer to stop. Its number is held back until the peer's last
 // reply arrives. Returns false, and does nothing, if the call has already ended.
 pub fn Endpoint.cancel(edit self, call: Call) -> ignorable Bool {
+  claim never panics
   claim result == (old self).is_waiting(call)
   claim if result {
     identical(@events.items(), (old @events).items() + [:ended(call, :canceled)])
@@ -332,6 +346,7 @@ fn Endpoint.abandon(edit self, call: Call, take outcome: Outcome<Answer, Failure
 
 // Whether a job is unfinished, and the peer hasn't canceled it.
 pub fn Endpoint.is_wanted(self, job: Job) -> Bool {
+  claim never panics
   claim if result { @incoming.is_open(job) }
 
   @incoming.is_wanted(job)
@@ -340,6 +355,7 @@ pub fn Endpoint.is_wanted(self, job: Job) -> Bool {
 // Tells the peer how a job is going, which extends its call's deadline. Returns false, and sends
 // nothing, if the job is over or unwanted.
 pub fn Endpoint.report(edit self, job: Job, take progress: Progress) -> ignorable Bool {
+  claim never panics
   claim if (old @incoming).is_over(job) { not result and identical(self, old self) }
   claim result == (old self).is_wanted(job)
   claim if result {
@@ -355,6 +371,7 @@ pub fn Endpoint.report(edit self, job: Job, take progress: Progress) -> ignorabl
 
 // Finishes a job with an answer. Returns false, and sends nothing, if the job is already over.
 pub fn Endpoint.answer(edit self, job: Job, take answer: Answer) -> ignorable Bool {
+  claim never panics
   claim result == (old @incoming).is_open(job)
   claim if result {
     @has_finished(job, :answer(job.number, old answer), old self)
@@ -369,6 +386,7 @@ pub fn Endpoint.answer(edit self, job: Job, take answer: Answer) -> ignorable Bo
 
 // Finishes a job with a failure. Returns false, and sends nothing, if the job is already over.
 pub fn Endpoint.reject(edit self, job: Job, take failure: Failure) -> ignorable Bool {
+  claim never panics
   claim result == (old @incoming).is_open(job)
   claim if result {
     @has_finished(job, :failure(job.number, old failure), old self)
@@ -384,6 +402,7 @@ pub fn Endpoint.reject(edit self, job: Job, take failure: Failure) -> ignorable 
 // Finishes a job with no result, which confirms a cancellation. If the peer was still waiting, its
 // call ends as canceled. Returns false, and sends nothing, if the job is already over.
 pub fn Endpoint.stop(edit self, job: Job) -> ignorable Bool {
+  claim never panics
   claim result == (old @incoming).is_open(job)
   claim if result {
     @has_finished(job, :stopped(job.number), old self)
@@ -399,6 +418,7 @@ pub fn Endpoint.stop(edit self, job: Job) -> ignorable Bool {
 // Says that the connection has ended for good. Each waiting call ends as disconnected, each job is
 // over, and unsent messages are dropped. Events are kept, so go on taking those.
 pub fn Endpoint.disconnect(edit self) {
+  claim never panics
   claim terminates
   claim not @is_connected
 
@@ -428,6 +448,7 @@ pub fn Endpoint.receive(
   take message: Message<Request, Answer, Progress, Failure>,
   now: MonotonicTime,
 ) fails Violation {
+  claim never panics except [numbers.count_up, sorted.SortedMap.count_one_more]
   claim fails == (@is_connected and (old self).is_violated_by(old message))
 
   // Calls time out just as they do in `advance`, even if the message is a violation. The message

@@ -1,6 +1,6 @@
 // The peer's calls that this end has yet to finish. Payloads never come here.
 import uuid { Uuid }
-import ./numbers { Number }
+import ./numbers { Number, count_up }
 
 // Refers to one of the peer's calls. The peer reuses numbers and serials aren't reused, so a Job
 // that's kept after its end never refers to a later one. It has its endpoint's id, so no other
@@ -34,7 +34,7 @@ pub fn Incoming.is_wanted(self, job: Job) -> Bool {
 pub fn Incoming.start(edit self, endpoint: Uuid, number: Number) -> Job? {
   if @owes(number) { return none }
   job = Job { serial: @next_serial, number, endpoint }
-  @next_serial += 1
+  count_up(edit @next_serial)
   @open[number] = OpenJob { job, is_canceled: false }
   job
 }

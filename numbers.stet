@@ -3,6 +3,10 @@
 // Identifies a call on the connection.
 pub type Number = u32
 
+// Moves on to the next serial. It's a function so that a claim can allow its panic and no other.
+// That comes after 2^56 calls or jobs, which is 2,000 years at a million a second.
+pub fn count_up(edit serial: Size) { serial += 1 }
+
 // The numbers from first to last, including both.
 pub data NumberRange { first: Number, last: Number } where first <= last
 

@@ -2,7 +2,7 @@
 // come here.
 import sorted { SortedMap }
 import uuid { Uuid }
-import ./numbers { Number, NumberRange, Pool }
+import ./numbers { Number, NumberRange, Pool, count_up }
 
 // Refers to one call. Numbers are reused and serials aren't, so a Call that's kept after its end
 // never refers to a later one. It has its endpoint's id, so no other endpoint takes it for its own.
@@ -173,7 +173,7 @@ pub fn Outgoing.start(edit self, endpoint: Uuid, timeouts: Timeouts, now: Monoto
   }
 
   call = Call { serial: @next_serial, number: try @pool.acquire(), endpoint }
-  @next_serial += 1
+  count_up(edit @next_serial)
   wait = Wait(call, timeouts, now)
   @held[call.number] = :waiting(wait)
   _ = @by_deadline.put((wait.deadline, call), ())
