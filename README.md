@@ -89,6 +89,7 @@ Of one Endpoint, whatever you and the peer do:
 - An answer, a failure or a report that's in time goes, unchanged, to the call that has its number.
 - `next_deadline` is exactly the earliest deadline of any waiting call. After `advance(now)` it's later than now, or none, so a loop that sleeps until then doesn't spin.
 - A new call never gets a number that's held, and only a last reply from the peer frees one. A call is refused only if every number is held or the connection has ended.
+- While connected, `receive` fails exactly if a request's number is out of range or has an open job, or a reply's number isn't held. The `Violation` says which, and has that number.
 - A job is reported as unwanted once, if the peer cancels it or you disconnect while it's still wanted, and at no other time. After `disconnect`, no job is open, nothing is sent and messages change nothing.
 - Canceling a call that has ended, or replying to a job that you've finished, changes nothing, even once its number has been reused.
 - So does using a call or a job that came from an Endpoint with a different id, and it's never said to be waiting or wanted.
@@ -109,7 +110,6 @@ And of two Endpoints, whatever their users do and however late messages arrive (
 
 ## What's only tested
 - The JSON and the bytes of each message.
-- Which `Violation` a bad message gets. That it gets one is proved.
 - Payloads that can't be copied.
 - Speed: a million calls open at once take about 3.5 microseconds a call for both ends together. The same test disconnects with that many open.
 

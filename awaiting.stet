@@ -451,6 +451,19 @@ pub fn Endpoint.receive(
   claim never panics except [numbers.count_up, sorted.SortedMap.count_one_more]
   claim fails == (@is_connected and (old self).is_violated_by(old message))
 
+  // A violation says what was wrong, and with which number.
+  claim if fails :out_of_range(bad) {
+    (old message) is :request(number, _) and number == bad and not @range().has(bad)
+  }
+
+  claim if fails :number_in_use(bad) {
+    (old message) is :request(number, _) and number == bad and (old self).owes(bad)
+  }
+
+  claim if fails :unexpected_reply(bad) {
+    (old message).is_reply_to(bad) and not (old self).holds(bad)
+  }
+
   // Calls time out just as they do in `advance`, even if the message is a violation. The message
   // itself sends nothing, and adds at most one event.
   claim if @is_connected {
