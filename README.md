@@ -66,15 +66,16 @@ With a real connection, wait for a message or for `next_deadline()`, whichever c
 | `report(job, progress)` | Reports progress on a `Job`, which is one of the peer's calls. That restarts its idle timeout. |
 | `answer(job, answer)`, `reject(job, failure)`, `stop(job)` | Finish a job. If the peer's call is still waiting, it ends as answered, failed or canceled. |
 | `is_waiting(call)`, `is_wanted(job)` | Say whether a call has yet to end, and whether a job is still worth working on. |
-| `receive(message, now)` | Times out the calls that are due, and then takes in a message. If the message breaks the protocol, it's dropped and this fails with a `Violation`. |
+| `receive(message, now)` | Times out the calls that are due, and then takes in a message. If it's a reply with a number that isn't held, or a request with one that's in use or out of range, it's dropped and this fails with a `Violation`. |
 | `advance(now)`, `next_deadline()` | Time out the calls that are due, and say when the next one is. |
 | `disconnect()` | Ends every call and job, and drops unsent messages. Later messages are ignored. |
 | `next_message()`, `next_event()` | Return what to send and what has happened, oldest first. Both queues grow until you take from them. |
 
-`cancel`, `report`, `answer`, `reject` and `stop` return false, and do nothing, if the call or job is already over, or is another Endpoint's. A step takes time logarithmic in the number of waiting calls, for each call that it touches. Memory depends on how many calls were open at once, and not on the size of the range.
+`cancel`, `report`, `answer`, `reject` and `stop` return false, and do nothing, if the call or job is already over, or is another Endpoint's. So does `report` if the job is unwanted. A step takes time logarithmic in the number of waiting calls, for each call that it touches. Memory depends on how many calls were open at once, and not on the size of the range.
 
 ## What it needs from you
 - **A connection that delivers each message once and in order,** or breaks. Send messages in the order that `next_message` returns them.
+- **A peer that sends nothing more for a call after its last reply,** as an Endpoint does. A freed number is the next to be used, so a repeated reply may get no `Violation`, and be taken for the new call's.
 - **The same range at both ends.** Numbers are u32s. Each direction has the whole range to itself, so its size also limits how many jobs the peer can open.
 - **Finish every job, even an unwanted one.** A call that's canceled or times out ends at once, but its number is held until the peer finishes the job. A late answer frees the number and is dropped, so the work may have been done.
 - **Call `disconnect` when the connection ends.** The peer's Endpoint sends no word of its own disconnect. Until you call it, your calls just time out, and their numbers stay held.

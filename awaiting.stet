@@ -66,7 +66,8 @@ Refusal is Shown {
   }
 }
 
-// A message that no peer would send if it kept to the protocol.
+// A message that no peer would send if it kept to the protocol. Not all of those can be noticed: a
+// reply that's repeated once its number has been reused looks like the new call's.
 pub type Violation = unexpected_reply(Number) | number_in_use(Number) | out_of_range(Number)
 
 Violation is Shown {

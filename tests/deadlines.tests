@@ -56,7 +56,7 @@ test "a call doesn't inherit the deadline of the last one with its number" {
   expect endpoint.is_waiting(second)
 }
 
-test "a call with no time left times out when the time is next given" {
+test "a call with no time left times out at the next advance" {
   var endpoint = endpoint_with(1)
   call = endpoint.call("hopeless", fixed(each(0s, -1h)), start)
   endpoint.advance(start)
