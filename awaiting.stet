@@ -88,9 +88,11 @@ pub unique type Endpoint<Request: Owned, Answer: Owned, Progress: Owned, Failure
   incoming: Incoming,
   outbox: Deque<Message<Request, Answer, Progress, Failure>>,
   events: Deque<Event<Request, Answer, Progress, Failure>>,
-  // These are only for the claims: what `call` has returned, and whose endings `next_event` has.
+  // These are only for the claims: what `call` has returned, whose endings `next_event` has, and
+  // the number of each last reply that `receive` has accepted.
   made: ProofOnly<List<Call>>,
   reported: ProofOnly<List<Call>>,
+  freed: ProofOnly<List<Number>>,
 }
   // A call that was made is either waiting or has ended exactly once, and no other call is either.
   claim every call: Call {
@@ -108,6 +110,24 @@ pub unique type Endpoint<Request: Owned, Answer: Owned, Progress: Owned, Failure
   claim every call in @made { call.endpoint == @id }
   claim every number: Number {
     if @job_on(number) is some(job) { job.endpoint == @id }
+  }
+
+  // A number has been used if a call has had it. From then on it's either held or resting.
+  claim every number: Number {
+    @outgoing.was_used(number) == any call in @made { call.number == number }
+  }
+  claim every number: Number {
+    @resting().has(number) == (@outgoing.was_used(number) and not @holds(number))
+  }
+
+  // The resting numbers are those that were freed last, so none is reused ahead of an older one.
+  claim @resting() == @freed.last_items(@resting().size)
+
+  // While there's a number that was never used, no call has one of the last 1,023 to be freed. So
+  // a repeated reply with one of those can't reach a call.
+  claim if @has_unused_number() { @resting().size >= min(@freed.size, 1023) }
+  claim if @has_unused_number() {
+    every number in @freed.last_items(1023) { not @holds(number) }
   }
 
   // A call that has ended stays ended, and only these four methods can end one.
@@ -138,6 +158,9 @@ pub unique type Endpoint<Request: Owned, Answer: Owned, Progress: Owned, Failure
       if (old self).holds(number) { @holds(number) }
     }
   }
+
+  claim every pub method except [receive] { @freed == old @freed }
+  claim every pub method except [call, receive] { @resting() == (old self).resting() }
 
   // Only the listed methods can change the connection, the jobs, the calls or the events.
   claim every pub method except [disconnect] { @is_connected == (old self).is_connected }
@@ -191,6 +214,7 @@ pub fn Endpoint.new(range: NumberRange, id: Uuid) -> Endpoint<Request, Answer, P
     events: Deque(),
     made: proof_only([]),
     reported: proof_only([]),
+    freed: proof_only([]),
   }
 }
 
@@ -303,6 +327,16 @@ pub fn Endpoint.call(
 
   claim if succeeds {
     @range().has(result.number) and not (old self).holds(result.number)
+  }
+
+  // It gets the lowest number that was never used. But if there's none, or 1,024 are resting, it
+  // gets the one that was freed longest ago.
+  claim if succeeds {
+    if (old self).has_unused_number() and (old self).resting().size < 1024 {
+      (old self).is_lowest_unused(result.number) and @resting() == (old self).resting()
+    } else {
+      (old self).resting() == [result.number] + @resting()
+    }
   }
 
   claim if succeeds {
@@ -496,6 +530,15 @@ pub fn Endpoint.receive(
         and not (@is_connected and (old message).is_last_reply_to(number)))
   }
 
+  // That number joins the back of the line, whether its call was waiting or abandoned.
+  claim if @is_connected
+      and succeeds
+      and (old message) is :answer(number, _) | :failure(number, _) | :stopped(number) {
+    @freed == old @freed + [number] and @resting() == (old self).resting() + [number]
+  } else {
+    @freed == old @freed and @resting() == (old self).resting()
+  }
+
   // An answer or a failure that's in time goes, unchanged, to the call that has its number.
   claim if (old message) is :answer(number, sent)
       and (old self).wait_at(number, now) is some(wait) {
@@ -561,6 +604,7 @@ fn Endpoint.receive_last_reply(edit self, number: Number, take outcome: Outcome<
     fails Violation {
   if not @outgoing.holds(number) { fail :unexpected_reply(number) }
   if @outgoing.finish(number) is some(call) { @events.push_back(:ended(call, outcome)) }
+  @freed = proof_only(@freed + [number])
 }
 
 // The claims above are written in these terms, which are never compiled.
@@ -574,6 +618,23 @@ pub spec fn Endpoint.endings(self, call: Call) -> Int {
 
 // Whether a number belongs to a call, waiting or abandoned, whose last reply has yet to arrive.
 pub spec fn Endpoint.holds(self, number: Number) -> Bool { @outgoing.holds(number) }
+
+// The numbers that have been freed and not used again, oldest first.
+spec fn Endpoint.resting(self) -> [Number] { @outgoing.resting() }
+
+spec fn Endpoint.is_unused(self, number: Number) -> Bool {
+  @range().has(number) and not @outgoing.was_used(number)
+}
+
+spec fn Endpoint.has_unused_number(self) -> Bool {
+  any number: Number { @is_unused(number) }
+}
+
+spec fn Endpoint.is_lowest_unused(self, number: Number) -> Bool {
+  @is_unused(number) and every other: Number {
+    if @is_unused(other) { number <= other }
+  }
+}
 
 spec fn Endpoint.wait_of(self, call: Call) -> Wait? {
   if @is_waiting(call) { @outgoing.wait_on(call.number) } else { none }

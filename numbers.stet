@@ -32,6 +32,11 @@ pub spec fn Pool.is_taken(self, number: Number) -> Bool {
   @range.first <= number < @first_unused and not @released.has(number)
 }
 
+// The numbers that have been released and not taken again, oldest first.
+pub spec fn Pool.resting(self) -> [Number] { @released }
+
+pub spec fn Pool.was_used(self, number: Number) -> Bool { @range.first <= number < @first_unused }
+
 pub fn Pool.is_exhausted(self) -> Bool {
   claim result == every number: Number {
     if @range.has(number) { @is_taken(number) }

@@ -78,6 +78,10 @@ pub fn Outgoing.range(self) -> NumberRange { @pool.range }
 // Whether a reply with this number could still arrive.
 pub fn Outgoing.holds(self, number: Number) -> Bool { @held.has(number) }
 
+pub spec fn Outgoing.resting(self) -> [Number] { @pool.resting() }
+
+pub spec fn Outgoing.was_used(self, number: Number) -> Bool { @pool.was_used(number) }
+
 pub fn Outgoing.wait_on(self, number: Number) -> Wait? {
   if @held.get(number) is some(:waiting(wait)) { wait } else { none }
 }

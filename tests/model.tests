@@ -34,6 +34,8 @@ type Model {
   is_connected: Bool = true,
   calls: List<ModelCall> = [],
   jobs: List<ModelJob> = [],
+  // The numbers that have been freed and not used again, oldest first.
+  resting: List<Number> = [],
   messages: List<TestMessage> = [],
   events: List<TestEvent> = [],
 }
@@ -59,6 +61,15 @@ fn Model.find_call(self, number: Number) -> Int? {
 
 fn Model.find_job(self, number: Number) -> Int? {
   @jobs.find_where(taken => taken.job.number == number and not taken.is_finished)
+}
+
+// This range is too small for 1,024 numbers to rest. resting.tests has wider ones.
+fn Model.take_number(edit self) -> Number {
+  for number in 1..=last_number {
+    if @calls.all(made => made.call.number != number) { return number }
+  }
+
+  @resting.remove(0)
 }
 
 // Returns the positions of the calls that haven't ended, by deadline.
@@ -98,6 +109,7 @@ fn Model.disconnect(edit self) {
 fn Model.last_reply(edit self, number: Number, take outcome: Outcome<Int, Problem>) -> Violation? {
   at = @find_call(number) else return :unexpected_reply(number)
   @calls[at].has_last_reply = true
+  @resting.push(number)
   if not @calls[at].has_ended { @end(at, outcome) }
   none
 }
@@ -150,6 +162,7 @@ fn Trial.call(edit self, timeouts: Timeouts) {
 
   call = @endpoint.call("work", timeouts, now)
   expect 1 <= call.number <= last_number and @model.find_call(call.number) is none
+  expect call.number == @model.take_number()
   expect @model.calls.all(made => made.call != call)
   @model.calls.push(ModelCall { call, timeouts, made: now, last_heard: now })
   @model.messages.push(:request(call.number, "work"))

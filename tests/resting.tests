@@ -1,5 +1,6 @@
 // A freed number rests before it's used again, so that a peer that repeats a reply is found out.
-import awaiting { Timeouts, Violation }
+import awaiting { Call, Number, Timeouts, Violation }
+import random
 import ./helpers { TestMessage, endpoint_with, events_of, fixed, start }
 
 test "a repeated answer is a violation, and the next call gets its own" {
@@ -43,4 +44,48 @@ test "a report just after the answer is a violation, and doesn't extend the next
   expect endpoint.receive(:progress(1, 99), start + 4s) fails :unexpected_reply(1)
   expect second.number == 2 and endpoint.next_deadline() == start + 6s
   expect events_of(edit endpoint) == [:ended(first, :answered(42))]
+}
+
+// The reply that a faulty peer sends again.
+fn random_reply(edit rng: random.Rng, number: Number) -> TestMessage {
+  match rng.below(4) {
+    0 => :progress(number, 50)
+    1 => :answer(number, -1)
+    2 => :failure(number, :busy)
+    else => :stopped(number)
+  }
+}
+
+// The open calls rise and fall, so that there are often just over or just under 1,024 resting.
+test "in a wide range, numbers go round in order, and no repeat with a resting one gets by" (
+  seed: u64,
+) {
+  var rng = random.new(seed)
+  last = u32(rng.choice([1023, 1024, 1025, 1040, 0xffff_ffff]) else panic("there are five"))
+  var endpoint = endpoint_with(last)
+  var open = List<Call>(), resting = Deque<Number>(), highest_used: Number = 0
+  for _ in 0..2600 {
+    if rng.below(40) >= open.size {
+      call = endpoint.call("work", fixed(1m), start)
+      if highest_used == last or resting.size >= 1024 {
+        expect call.number == resting.pop_front()
+      } else {
+        highest_used += 1
+        expect call.number == highest_used
+      }
+
+      open.push(call)
+    } else {
+      call = open.swap_remove(rng.below(open.size))
+      endpoint.receive(:answer(call.number, call.serial), start)
+      expect endpoint.next_event() == :ended(call, :answered(call.serial))
+      resting.push_back(call.number)
+    }
+
+    if not resting.is_empty() {
+      number = resting[rng.below(resting.size)]
+      expect endpoint.receive(random_reply(edit rng, number), start) fails :unexpected_reply(number)
+      expect endpoint.next_event() is none
+    }
+  }
 }
