@@ -12,28 +12,28 @@ pub data NumberRange { first: Number, last: Number } where first <= last
 
 pub fn NumberRange.has(self, number: Number) -> Bool { @first <= number <= @last }
 
-// A number that was released is preferred to one that has never been used, so a pool's memory
-// depends on how many were taken at once, and not on the size of its range.
-pub type Pool { pub readonly range: NumberRange, first_unused: Int, released: List<Number> }
+// Once this many released numbers are resting, the oldest is preferred to one that was never used.
+// So a pool's memory depends on how many were taken at once, and not on the size of its range.
+const enough_resting = 1024
+
+// A released number rests at the back of a line, so that a reply that's repeated finds it free.
+pub type Pool { pub readonly range: NumberRange, first_unused: Int, released: Deque<Number> }
   claim @range.first <= @first_unused <= Int(@range.last) + 1
-  claim every number in @released { @range.first <= number < @first_unused }
-  claim every i in 0..@released.size {
-    every j in 0..i { @released[i] != @released[j] }
-  }
+  claim every number in @resting() { @was_used(number) and @resting().count_of(number) == 1 }
 
 pub fn Pool.new(range: NumberRange) -> Pool {
   claim result.range == range
   claim every number: Number { not result.is_taken(number) }
 
-  Pool { range, first_unused: range.first, released: [] }
+  Pool { range, first_unused: range.first, released: Deque() }
 }
 
 pub spec fn Pool.is_taken(self, number: Number) -> Bool {
-  @range.first <= number < @first_unused and not @released.has(number)
+  @was_used(number) and not @resting().has(number)
 }
 
 // The numbers that have been released and not taken again, oldest first.
-pub spec fn Pool.resting(self) -> [Number] { @released }
+pub spec fn Pool.resting(self) -> [Number] { @released.items() }
 
 pub spec fn Pool.was_used(self, number: Number) -> Bool { @range.first <= number < @first_unused }
 
@@ -56,8 +56,10 @@ pub fn Pool.acquire(edit self) -> Number? {
 
   claim @range == old @range
 
-  if @released.pop() is some(number) { return number }
-  if @first_unused > @range.last { return none }
+  if @first_unused > @range.last or @released.size >= enough_resting {
+    return @released.pop_front()
+  }
+
   @first_unused += 1
   u32(@first_unused - 1)
 }
@@ -71,5 +73,5 @@ pub fn Pool.release(edit self, number: Number) {
 
   claim @range == old @range
 
-  @released.push(number)
+  @released.push_back(number)
 }

@@ -13,6 +13,6 @@ test "a range can end at the largest number" {
 
 test "a steady turnover needs no more memory, however wide the range" {
   var pool = Pool(NumberRange { first: 0, last: 0xffff_ffff })
-  for _ in 0..1000 { pool.release(pool.acquire() else panic("the range is wide")) }
-  expect pool.released.size == 1
+  for _ in 0..10_000 { pool.release(pool.acquire() else panic("the range is wide")) }
+  expect pool.released.size == 1024 and pool.first_unused == 1024
 }

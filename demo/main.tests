@@ -19,7 +19,7 @@ test "the demo shows each of the five outcomes" {
     "office: the novel has 898 to go",
     "office: the novel has 897 to go",
     "office: the novel timed out",
-    "office: the memo is number 2",
+    "office: the memo is number 3",
     "office: the memo was cut off",
   ]
 }

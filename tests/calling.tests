@@ -49,14 +49,3 @@ test "a payload can be a value that can't be copied, or nothing" {
   while depot.next_message() is some(message) { sender.receive(message, start) }
   expect sender.next_event() is some(:ended(_, :answered(parcel))) and parcel.grams == 90
 }
-
-// Only a faulty peer or connection repeats a reply. NOTES.md asks the owner about it.
-test "a second reply that comes once its number is reused is taken for the new call's" {
-  var endpoint = endpoint_with(9)
-  first = endpoint.call("first", fixed(1m), start)
-  endpoint.receive(:answer(first.number, 42), start)
-  second = endpoint.call("second", fixed(1m), start)
-  _ = messages_of(edit endpoint)
-  endpoint.receive(:answer(first.number, 42), start)
-  expect events_of(edit endpoint) == [:ended(first, :answered(42)), :ended(second, :answered(42))]
-}

@@ -1,7 +1,9 @@
 // A freed number rests before it's used again, so that a peer that repeats a reply is found out.
-import awaiting { Call, Number, Timeouts, Violation }
+import awaiting { Call, Number, NumberRange, Timeouts, Violation }
 import random
-import ./helpers { TestMessage, endpoint_with, events_of, fixed, start }
+import ./helpers {
+  TestEndpoint, TestMessage, endpoint_with, events_of, fixed, messages_of, new_id, start,
+}
 
 test "a repeated answer is a violation, and the next call gets its own" {
   var endpoint = endpoint_with(255)
@@ -44,6 +46,57 @@ test "a report just after the answer is a violation, and doesn't extend the next
   expect endpoint.receive(:progress(1, 99), start + 4s) fails :unexpected_reply(1)
   expect second.number == 2 and endpoint.next_deadline() == start + 6s
   expect events_of(edit endpoint) == [:ended(first, :answered(42))]
+}
+
+fn make_calls(edit endpoint: TestEndpoint, count: Size) -> List<Call> {
+  List.filled_by(count, _ => endpoint.call("work", fixed(1m), start))
+}
+
+fn next_numbers(edit endpoint: TestEndpoint, count: Size) -> List<Number> {
+  make_calls(edit endpoint, count).map(call => call.number)
+}
+
+test "unused numbers come first, and then freed ones in the order that they were freed" {
+  var endpoint = endpoint_with(4)
+  expect next_numbers(edit endpoint, 3) == [1, 2, 3]
+  for number in [3, 1, 2] { endpoint.receive(:answer(u32(number), 42), start) }
+  expect next_numbers(edit endpoint, 4) == [4, 3, 1, 2]
+  expect endpoint.call("refused", fixed(1m), start) fails :no_free_number
+}
+
+test "an abandoned call's number joins the line when the peer confirms it" {
+  var endpoint = endpoint_with(3)
+  calls = make_calls(edit endpoint, 3)
+  expect calls.map(call => call.number) == [1, 2, 3] and endpoint.cancel(calls[0])
+  endpoint.receive(:answer(3, 42), start)
+  endpoint.receive(:failure(2, :busy), start)
+  endpoint.receive(:stopped(1), start)
+  expect next_numbers(edit endpoint, 3) == [3, 2, 1]
+}
+
+test "a freed number is preferred to an unused one only while 1,024 are resting" {
+  var endpoint = TestEndpoint.new(NumberRange { first: 0, last: 0xffff_ffff }, new_id())
+  for expected in 0..1024 {
+    call = endpoint.call("work", fixed(1m), start)
+    expect call.number == expected
+    endpoint.receive(:answer(call.number, 42), start)
+  }
+
+  expect next_numbers(edit endpoint, 2) == [0, 1024]
+  endpoint.receive(:answer(0, 42), start)
+  expect next_numbers(edit endpoint, 1) == [1]
+}
+
+// This is the limit that README.md gives. No call waits for a number to rest.
+test "a second reply that comes once its number is reused is taken for the new call's" {
+  var endpoint = TestEndpoint.new(NumberRange { first: 7, last: 7 }, new_id())
+  first = endpoint.call("first", fixed(1m), start)
+  endpoint.receive(:answer(7, 42), start)
+  second = endpoint.call("second", fixed(1m), start)
+  expect second.number == 7
+  expect messages_of(edit endpoint) == [:request(7, "first"), :request(7, "second")]
+  endpoint.receive(:answer(7, 42), start)
+  expect events_of(edit endpoint) == [:ended(first, :answered(42)), :ended(second, :answered(42))]
 }
 
 // The reply that a faulty peer sends again.
