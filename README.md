@@ -71,11 +71,20 @@ With a real connection, wait for a message or for `next_deadline()`, whichever c
 | `disconnect()` | Ends every call and job, and drops unsent messages. Later messages are ignored. |
 | `next_message()`, `next_event()` | Return what to send and what has happened, oldest first. Both queues grow until you take from them. |
 
-`cancel`, `report`, `answer`, `reject` and `stop` return false, and do nothing, if the call or job is already over, or is another Endpoint's. So does `report` if the job is unwanted. A step takes time logarithmic in the number of waiting calls, for each call that it touches. Memory depends on how many calls were open at once, and not on the size of the range.
+`cancel`, `report`, `answer`, `reject` and `stop` return false, and do nothing, if the call or job is already over, or is another Endpoint's. So does `report` if the job is unwanted. A step takes time logarithmic in the number of waiting calls, for each call that it touches. Memory depends on how many calls were open at once, and not on the size of the range or on how many calls have been made.
+
+## Which number a call gets
+A new call gets the lowest number that has never been used on this connection. But if there's none, or if 1,024 or more freed numbers are resting, it gets the one that was freed longest ago.
+
+A number is freed when its last reply is received. So an abandoned call's number joins the line when the peer confirms it, and not when the call ends. A resting number is free: it never causes a refusal, and no call waits for it.
+
+A reply of any kind that has a resting number fails with `:unexpected_reply`, and reaches no call. That's how you hear of a peer that answers twice, or reports just after its answer.
+
+**This can't catch every repeat.** If the range is small or nearly full, or the repeat is very late, its number may be in use again. The new call then gets it as its own, and there's no `Violation` for it.
 
 ## What it needs from you
 - **A connection that delivers each message once and in order,** or breaks. Send messages in the order that `next_message` returns them.
-- **A peer that sends nothing more for a call after its last reply,** as an Endpoint does. A freed number is the next to be used, so a repeated reply may get no `Violation`, and be taken for the new call's.
+- **A peer that sends nothing more for a call after its last reply,** as an Endpoint does. A repeated reply is only caught while its number is resting.
 - **The same range at both ends.** Numbers are u32s. Each direction has the whole range to itself, so its size also limits how many jobs the peer can open.
 - **Finish every job, even an unwanted one.** A call that's canceled or times out ends at once, but its number is held until the peer finishes the job. A late answer frees the number and is dropped, so the work may have been done.
 - **Call `disconnect` when the connection ends.** The peer's Endpoint sends no word of its own disconnect. Until you call it, your calls just time out, and their numbers stay held.
@@ -85,12 +94,13 @@ With a real connection, wait for a message or for `next_deadline()`, whichever c
 Of one Endpoint, whatever you and the peer do:
 - Every call is either still waiting or has exactly one `:ended` event. None is waiting after `disconnect`.
 - Progress never moves a call's deadline past its hard deadline, or brings it closer. `advance` and `receive` end every call whose deadline has come. Only `cancel`, `disconnect` or a last reply ends one sooner.
-- Each call gets the outcome that fits how it ended. It's reported as timed out exactly if `advance` or `receive` finds that its deadline has come, and calls that are due together end in the order of their deadlines.
+- Each call gets the outcome that fits how it ended. It's reported as timed out exactly if `advance` or `receive` finds that its deadline has come, and calls that are due together end in the order of their deadlines. The order of calls with equal deadlines is only tested.
 - A call that you cancel, or that times out, sends exactly one cancel. Requests, progress and last replies are sent once, with the right number and an unchanged payload. Messages and events come out oldest first, and none is lost, except that `disconnect` drops the unsent messages.
 - An answer, a failure or a report that's in time goes, unchanged, to the call that has its number.
 - `next_deadline` is exactly the earliest deadline of any waiting call. After `advance(now)` it's later than now, or none, so a loop that sleeps until then doesn't spin.
 - A new call never gets a number that's held, and only a last reply from the peer frees one. A call is refused only if every number is held or the connection has ended.
-- While connected, `receive` fails exactly if a request's number is out of range or has an open job, or a reply's number isn't held. The `Violation` says which, and has that number.
+- Each call gets exactly the number that the rule above gives, and a freed number is never used again ahead of one that was freed before it. While the range has a number that was never used, a freed number rests until at least 1,023 others have been freed after it.
+- While connected, `receive` fails exactly if a request's number is out of range or has an open job, or a reply's number isn't held. The `Violation` says which, and has that number. A resting number isn't held, and a reply with one reaches no call and extends no deadline.
 - A job is reported as unwanted once, if the peer cancels it or you disconnect while it's still wanted, and at no other time. After `disconnect`, no job is open, nothing is sent and messages change nothing.
 - Canceling a call that has ended, or replying to a job that you've finished, changes nothing, even once its number has been reused.
 - So does using a call or a job that came from an Endpoint with a different id, and it's never said to be waiting or wanted.
@@ -112,6 +122,8 @@ And of two Endpoints, whatever their users do and however late messages arrive (
 ## What's only tested
 - The JSON and the bytes of each message.
 - Payloads that can't be copied.
+- That calls with equal deadlines end in the order that they were made.
+- That memory doesn't grow with the number of calls that have been made.
 - Speed: a million calls open at once take about 3.5 microseconds a call for both ends together. The same test disconnects with that many open.
 
-The tests also compare an Endpoint with a plain model, under a peer that may send anything, before and after a disconnect. And they run two Endpoints that call each other at once, including after one has disconnected.
+The tests also compare an Endpoint with a plain model, under a peer that may send anything, before and after a disconnect. And they run two Endpoints that call each other at once, including after one has disconnected. In ranges of about 1,024 numbers and of billions, they check each call's number while the peer repeats every kind of reply.
