@@ -66,6 +66,7 @@ With a real connection, wait for a message or for `next_deadline()`, whichever c
 | `report(job, progress)` | Reports progress on a `Job`, which is one of the peer's calls. That restarts its idle timeout. |
 | `answer(job, answer)`, `reject(job, failure)`, `stop(job)` | Finish a job. If the peer's call is still waiting, it ends as answered, failed or canceled. |
 | `is_waiting(call)`, `is_wanted(job)` | Say whether a call has yet to end, and whether a job is still worth working on. |
+| `number_of(call)` | Returns the number that a waiting call has. |
 | `receive(message, now)` | Times out the calls that are due, and then takes in a message. If it's a reply with a number that isn't held, or a request with one that's in use or out of range, it's dropped and this fails with a `Violation`. |
 | `advance(now)`, `next_deadline()` | Time out the calls that are due, and say when the next one is. |
 | `disconnect()` | Ends every call and job, and drops unsent messages. Later messages are ignored. |

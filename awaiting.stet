@@ -88,9 +88,11 @@ pub unique type Endpoint<Request: Owned, Answer: Owned, Progress: Owned, Failure
   incoming: Incoming,
   outbox: Deque<Message<Request, Answer, Progress, Failure>>,
   events: Deque<Event<Request, Answer, Progress, Failure>>,
-  // These are only for the claims: what `call` has returned, whose endings `next_event` has, and
-  // the number of each last reply that `receive` has accepted.
+  // These are only for the claims: what `call` has returned, the call and the number of each
+  // request that has been sent, whose endings `next_event` has returned, and the number of each
+  // last reply that `receive` has accepted.
   made: ProofOnly<List<Call>>,
+  sent: ProofOnly<List<(Call, Number)>>,
   reported: ProofOnly<List<Call>>,
   freed: ProofOnly<List<Number>>,
 }
@@ -114,7 +116,7 @@ pub unique type Endpoint<Request: Owned, Answer: Owned, Progress: Owned, Failure
 
   // A number has been used if a call has had it. From then on it's either held or resting.
   claim every number: Number {
-    @outgoing.was_used(number) == any call in @made { call.number == number }
+    @outgoing.was_used(number) == any sent in @sent { sent.1 == number }
   }
   claim every number: Number {
     @resting().has(number) == (@outgoing.was_used(number) and not @holds(number))
@@ -213,6 +215,7 @@ pub fn Endpoint.new(range: NumberRange, id: Uuid) -> Endpoint<Request, Answer, P
     outbox: Deque(),
     events: Deque(),
     made: proof_only([]),
+    sent: proof_only([]),
     reported: proof_only([]),
     freed: proof_only([]),
   }
@@ -306,6 +309,14 @@ pub fn Endpoint.is_waiting(self, call: Call) -> Bool {
   @outgoing.is_waiting(call)
 }
 
+// Returns the number that a waiting call has, or none if the call has ended.
+pub fn Endpoint.number_of(self, call: Call) -> Number? {
+  claim never panics
+  claim every number: Number { (result == number) == (@call_on(number) == call) }
+
+  @outgoing.number_of(call)
+}
+
 // Starts a call, whose outcome will come as one `:ended` event.
 pub fn Endpoint.call(
   edit self,
@@ -322,20 +333,23 @@ pub fn Endpoint.call(
     identical(self, old self)
   }
 
-  claim if succeeds { @has_sent(:request(result.number, old request), old self) }
   claim (fails :disconnected) == not @is_connected
 
   claim if succeeds {
-    @range().has(result.number) and not (old self).holds(result.number)
+    @number_of(result) is some(number)
+      and @range().has(number)
+      and not (old self).holds(number)
+      and @has_sent(:request(number, old request), old self)
+      and @sent == old @sent + [(result, number)]
   }
 
   // It gets the lowest number that was never used. But if there's none, or 1,024 are resting, it
   // gets the one that was freed longest ago.
-  claim if succeeds {
+  claim if succeeds and @number_of(result) is some(number) {
     if (old self).has_unused_number() and (old self).resting().size < 1024 {
-      (old self).is_lowest_unused(result.number) and @resting() == (old self).resting()
+      (old self).is_lowest_unused(number) and @resting() == (old self).resting()
     } else {
-      (old self).resting() == [result.number] + @resting()
+      (old self).resting() == [number] + @resting()
     }
   }
 
@@ -347,9 +361,10 @@ pub fn Endpoint.call(
   }
 
   if not @is_connected { fail :disconnected }
-  call = @outgoing.start(@id, timeouts, now) else fail :no_free_number
+  (call, number) = @outgoing.start(@id, timeouts, now) else fail :no_free_number
   @made = proof_only(@made + [call])
-  @outbox.push_back(:request(call.number, request))
+  @sent = proof_only(@sent + [(call, number)])
+  @outbox.push_back(:request(number, request))
   call
 }
 
@@ -358,9 +373,9 @@ pub fn Endpoint.call(
 pub fn Endpoint.cancel(edit self, call: Call) -> ignorable Bool {
   claim never panics
   claim result == (old self).is_waiting(call)
-  claim if result {
+  claim if (old self).number_of(call) is some(number) {
     identical(@events.items(), (old @events).items() + [:ended(call, :canceled)])
-      and identical(@outbox.items(), (old @outbox).items() + [:cancel(call.number)])
+      and identical(@outbox.items(), (old @outbox).items() + [:cancel(number)])
   } else {
     identical(self, old self)
   }
@@ -373,8 +388,8 @@ pub fn Endpoint.cancel(edit self, call: Call) -> ignorable Bool {
 }
 
 fn Endpoint.abandon(edit self, call: Call, take outcome: Outcome<Answer, Failure>) -> Bool {
-  if not @outgoing.abandon(call) { return false }
-  @outbox.push_back(:cancel(call.number))
+  number = @outgoing.abandon(call) else return false
+  @outbox.push_back(:cancel(number))
   @events.push_back(:ended(call, outcome))
   true
 }
@@ -636,9 +651,7 @@ spec fn Endpoint.is_lowest_unused(self, number: Number) -> Bool {
   }
 }
 
-spec fn Endpoint.wait_of(self, call: Call) -> Wait? {
-  if @is_waiting(call) { @outgoing.wait_on(call.number) } else { none }
-}
+spec fn Endpoint.wait_of(self, call: Call) -> Wait? { @outgoing.wait_of(call) }
 
 // The wait on a number, unless it's overdue by now.
 spec fn Endpoint.wait_at(self, number: Number, now: MonotonicTime) -> Wait? {
@@ -674,7 +687,9 @@ internal spec fn Endpoint.cancels_due(
 ) -> [Message<Request, Answer, Progress, Failure>] {
   claim every message in result { message is :cancel(number) and @wait_at(number, now) is none }
 
-  @outgoing.due(now).map(call => Message<Request, Answer, Progress, Failure>.cancel(call.number))
+  @outgoing.due(now)
+    .filter_map(call => @number_of(call))
+    .map(number => Message<Request, Answer, Progress, Failure>.cancel(number))
 }
 
 // What the user is told about a message from the peer. A violation, a reply to a call that has
@@ -757,6 +772,9 @@ internal spec fn Endpoint.call_on(self, number: Number) -> Call? { @outgoing.wai
 
 // The open job that has this number.
 internal spec fn Endpoint.job_on(self, number: Number) -> Job? { @incoming.job_on(number) }
+
+// The call and the number of each request that has been sent, oldest first.
+internal spec fn Endpoint.sent_calls(self) -> [(Call, Number)] { @sent }
 
 internal spec fn Endpoint.call_count(self) -> Int { @outgoing.next_serial }
 

@@ -6,11 +6,7 @@ import ./numbers { Number, NumberRange, Pool, count_up }
 
 // Refers to one call. Numbers are reused and serials aren't, so a Call that's kept after its end
 // never refers to a later one. It has its endpoint's id, so no other endpoint takes it for its own.
-pub type Call {
-  pub readonly serial: Size,
-  pub readonly number: Number,
-  pub readonly endpoint: Uuid,
-}
+pub type Call { pub readonly serial: Size, pub readonly endpoint: Uuid }
 
 // One endpoint's calls are ordered by when they were made.
 pub Call is Equal, Ordered
@@ -44,33 +40,39 @@ type Holder = waiting(Wait) | abandoned
 pub type Outgoing {
   pool: Pool,
   held: Map<Number, Holder>,
+  // The number of each call that's waiting on one, by its serial, which hashes faster than a Call.
+  numbers: Map<Size, Number>,
   by_deadline: SortedMap<(MonotonicTime, Call), ()>,
   pub readonly next_serial: Size,
 }
   claim every number: Number { @held.has(number) == @pool.is_taken(number) }
   claim every number, holder in @held {
     if holder is :waiting(wait) {
-      wait.call.number == number
+      @numbers.get(wait.call.serial) == number
         and wait.call.serial < @next_serial
         and wait.deadline <= wait.hard_deadline
     }
   }
+  claim every serial, number in @numbers { @wait_on(number)?.call.serial == serial }
 
   // The index has each waiting call under its deadline, and nothing else.
   claim @by_deadline.is_valid()
-  claim every _, holder in @held {
-    if holder is :waiting(wait) { @by_deadline.has((wait.deadline, wait.call)) }
+  claim every call: Call {
+    if @wait_of(call) is some(wait) { @by_deadline.has((wait.deadline, call)) }
   }
-  claim every entry in @by_deadline.entries() {
-    @held.get(entry.key.1.number) is some(:waiting(wait))
-      and (wait.deadline, wait.call) == entry.key
-  }
+  claim every entry in @by_deadline.entries() { @wait_of(entry.key.1)?.deadline == entry.key.0 }
 
 pub fn Outgoing.new(range: NumberRange) -> Outgoing {
   claim result.range() == range and result.next_serial == 0
   claim every number: Number { not result.holds(number) }
 
-  Outgoing { pool: Pool(range), held: Map(), by_deadline: SortedMap.new(), next_serial: 0 }
+  Outgoing {
+    pool: Pool(range),
+    held: Map(),
+    numbers: Map(),
+    by_deadline: SortedMap.new(),
+    next_serial: 0,
+  }
 }
 
 pub fn Outgoing.range(self) -> NumberRange { @pool.range }
@@ -86,7 +88,14 @@ pub fn Outgoing.wait_on(self, number: Number) -> Wait? {
   if @held.get(number) is some(:waiting(wait)) { wait } else { none }
 }
 
-pub fn Outgoing.is_waiting(self, call: Call) -> Bool { @wait_on(call.number)?.call == call }
+pub fn Outgoing.number_of(self, call: Call) -> Number? {
+  number = try @numbers.get(call.serial)
+  if @wait_on(number)?.call == call { number } else { none }
+}
+
+pub fn Outgoing.wait_of(self, call: Call) -> Wait? { @wait_on(try @number_of(call)) }
+
+pub fn Outgoing.is_waiting(self, call: Call) -> Bool { @number_of(call) is not none }
 
 pub spec fn Outgoing.waiting_count(self) -> Int { @by_deadline.size }
 
@@ -136,7 +145,7 @@ pub spec fn Outgoing.due(self, now: MonotonicTime) -> [Call] {
 }
 
 spec fn Outgoing.deadline_of(self, call: Call) -> MonotonicTime {
-  @wait_on(call.number)?.deadline else MonotonicTime.distant_future()
+  @wait_of(call)?.deadline else MonotonicTime.distant_future()
 }
 
 pub fn Outgoing.is_full(self) -> Bool {
@@ -150,38 +159,43 @@ pub fn Outgoing.is_full(self) -> Bool {
 // Returns the earliest deadline of any waiting call, and that call.
 pub fn Outgoing.earliest(self) -> (MonotonicTime, Call)? {
   claim if result is some((deadline, call)) {
-    @is_waiting(call) and @wait_on(call.number)?.deadline == deadline
+    @is_waiting(call) and @wait_of(call)?.deadline == deadline
   }
 
-  claim every number: Number {
-    if @wait_on(number) is some(wait) {
-      result is some((deadline, _)) and deadline <= wait.deadline
-    }
+  claim every call: Call {
+    if @wait_of(call) is some(wait) { result is some((deadline, _)) and deadline <= wait.deadline }
   }
 
   (try @by_deadline.first()).key
 }
 
 // Numbers a new call, or returns none if every number is held.
-pub fn Outgoing.start(edit self, endpoint: Uuid, timeouts: Timeouts, now: MonotonicTime) -> Call? {
+pub fn Outgoing.start(
+  edit self,
+  endpoint: Uuid,
+  timeouts: Timeouts,
+  now: MonotonicTime,
+) -> (Call, Number)? {
   claim (result is none) == (old self).is_full()
   claim match result {
     none => identical(self, old self)
-    some(call) => call.serial == old @next_serial
+    some((call, number)) => call.serial == old @next_serial
       and @next_serial == call.serial + 1
       and call.endpoint == endpoint
-      and @range().has(call.number)
-      and not (old self).holds(call.number)
-      and @wait_on(call.number) == Wait(call, timeouts, now)
-      and @differs_only_at(call.number, old self)
+      and @range().has(number)
+      and not (old self).holds(number)
+      and @wait_on(number) == Wait(call, timeouts, now)
+      and @differs_only_at(number, old self)
   }
 
-  call = Call { serial: @next_serial, number: try @pool.acquire(), endpoint }
+  number = try @pool.acquire()
+  call = Call { serial: @next_serial, endpoint }
   count_up(edit @next_serial)
   wait = Wait(call, timeouts, now)
-  @held[call.number] = :waiting(wait)
+  @held[number] = :waiting(wait)
+  @numbers[call.serial] = number
   _ = @by_deadline.put((wait.deadline, call), ())
-  call
+  (call, number)
 }
 
 // Extends the deadline of the call that has this number, and returns the call. Returns none if no
@@ -200,17 +214,17 @@ pub fn Outgoing.extend(edit self, number: Number, now: MonotonicTime) -> Call? {
   wait.call
 }
 
-// Ends a call, but holds its number back. Returns false if the call had already ended.
-pub fn Outgoing.abandon(edit self, call: Call) -> Bool {
-  claim result == (old self).is_waiting(call)
-  claim @waiting_count() == (old self).waiting_count() - Int(result)
-  claim if result {
-    @holds(call.number) and @wait_on(call.number) is none
+// Ends a call, and returns the number that's now held back. Returns none if it had already ended.
+pub fn Outgoing.abandon(edit self, call: Call) -> Number? {
+  claim result == (old self).number_of(call)
+  claim @waiting_count() == (old self).waiting_count() - Int(result is not none)
+  claim if result is some(number) {
+    @holds(number) and @wait_on(number) is none and @differs_only_at(number, old self)
   } else {
     identical(self, old self)
   }
 
-  claim @differs_only_at(call.number, old self) and @next_serial == old @next_serial
+  claim @next_serial == old @next_serial
 
   claim every now: MonotonicTime {
     if (old self).earliest() is some((deadline, first)) and first == call and deadline <= now {
@@ -218,11 +232,12 @@ pub fn Outgoing.abandon(edit self, call: Call) -> Bool {
     }
   }
 
-  wait = @wait_on(call.number) else return false
-  if wait.call != call { return false }
+  number = try @number_of(call)
+  @numbers.swap_remove(call.serial)
+  wait = @wait_on(number) else panic("a call with a number is waiting on it")
   _ = @by_deadline.remove((wait.deadline, call))
-  @held[call.number] = :abandoned
-  true
+  @held[number] = :abandoned
+  number
 }
 
 // Frees a number whose last reply has arrived. Returns the call that this ends, or none if the call
@@ -235,6 +250,7 @@ pub fn Outgoing.finish(edit self, number: Number) -> Call? {
 
   @pool.release(number)
   some(:waiting(wait)) = @held.swap_remove(number) else return none
+  @numbers.swap_remove(wait.call.serial)
   _ = @by_deadline.remove((wait.deadline, wait.call))
   wait.call
 }

@@ -149,27 +149,27 @@ fn call(edit here: Side, peer: Side, request: Int, timeouts: Timeouts, now: Mono
 
   made = here.end.call(request, timeouts, now) catch _ { return }
   here.calls.push(Made { call: made, request })
-  prove here.in_flight() == (old here).in_flight() + [:request(made.number, request)]
-  prove here.all_requests() == (old here).all_requests() + [:request(made.number, request)]
+  given = here.end.number_of(made) else return
+  prove here.in_flight() == (old here).in_flight() + [:request(given, request)]
+  prove here.all_requests() == (old here).all_requests() + [:request(given, request)]
   prove made.serial == (old here).calls.size
   prove every number: Number {
-    here.end.call_on(number)
-      == if number == made.number { made } else { (old here).end.call_on(number) }
+    here.end.call_on(number) == if number == given { made } else { (old here).end.call_on(number) }
   }
 
-  prove not reply_could_arrive(old here, peer, made.number)
+  prove not reply_could_arrive(old here, peer, given)
   prove every message in (old here).all_requests() {
-    not (message is :request(number, _) and number == made.number)
+    not (message is :request(number, _) and number == given)
   }
 
-  prove every message in peer.in_flight() { not message.is_reply_to(made.number) }
+  prove every message in peer.in_flight() { not message.is_reply_to(given) }
   prove requests_match(here, peer)
   prove requests_match(peer, here)
   prove jobs_match(here, peer) and jobs_match(peer, here)
   prove replies_match(here, peer)
   prove replies_match(peer, here)
   prove every message in (old here).in_flight() {
-    not (message is :request(number, _) and number == made.number)
+    not (message is :request(number, _) and number == given)
   }
 
   prove cancels_match(here, peer)
@@ -184,10 +184,16 @@ fn cancel(edit here: Side, peer: Side, call: Call) {
   claim are_in_step(here, peer)
   claim agree(here, peer)
 
+  spec cancels: [Sent] = if here.end.number_of(call) is some(number) {
+    [:cancel(number)]
+  } else {
+    []
+  }
+
   if not here.end.cancel(call) { return }
   here.canceled.push(call)
-  proof cancels_count_for_nothing(old here, here, [:cancel(call.number)])
-  proof cancels_still_match(old here, here, peer, [:cancel(call.number)])
+  proof cancels_count_for_nothing(old here, here, cancels)
+  proof cancels_still_match(old here, here, peer, cancels)
 }
 
 fn reply(edit here: Side, peer: Side, job: Job, given: Reply) {

@@ -34,7 +34,7 @@ fn Device.ask(edit self, title: Str, take request: Request, now: MonotonicTime) 
   }
 
   @titles[call] = title
-  Console.print("{@name}: {title} is number {call.number}")
+  if @link.number_of(call) is some(number) { Console.print("{@name}: {title} is number {number}") }
   call
 }
 

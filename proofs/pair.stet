@@ -57,6 +57,7 @@ spec fn agree(one: Side, other: Side) -> Bool {
 // A call's serial is its position among those that were made.
 spec fn keeps_record(side: Side) -> Bool {
   side.calls.size == side.end.call_count()
+    and side.calls.size == side.end.sent_calls().size
     and (every at, made in side.calls { made.call.serial == at })
 }
 
@@ -71,7 +72,7 @@ spec fn requests_match(caller: Side, callee: Side) -> Bool {
       and every at, message in requests {
         message is :request(number, request)
           and caller.calls[first + at].request == request
-          and caller.calls[first + at].call.number == number
+          and caller.end.sent_calls().get(first + at)?.1 == number
           and (caller.end.call_on(number) is none
             or caller.end.call_on(number)?.serial == first + at)
       })
@@ -81,7 +82,7 @@ spec fn requests_match(caller: Side, callee: Side) -> Bool {
 spec fn jobs_match(caller: Side, callee: Side) -> Bool {
   every number: Number {
     if callee.end.job_on(number) is some(job) {
-      caller.calls.get(job.serial)?.call.number == number
+      caller.end.sent_calls().get(job.serial)?.1 == number
         and (caller.end.call_on(number) is none or caller.end.call_on(number)?.serial == job.serial)
     }
   }

@@ -16,15 +16,27 @@ test "replies find their calls in any order" {
 test "a call is refused until a number is free" {
   var endpoint = endpoint_with(1)
   first = endpoint.call("first", fixed(1m), start)
-  expect not endpoint.can_call()
+  expect endpoint.number_of(first) == 1 and not endpoint.can_call()
   expect endpoint.call("refused", fixed(1m), start) fails :no_free_number
 
   endpoint.receive(:answer(1, 42), start)
   expect endpoint.can_call()
   second = endpoint.call("second", fixed(1m), start)
-  expect second.number == first.number and second != first
+  expect endpoint.number_of(second) == 1 and second != first
   expect endpoint.is_waiting(second) and not endpoint.is_waiting(first)
   expect messages_of(edit endpoint) == [:request(1, "first"), :request(1, "second")]
+}
+
+test "a call has its number only while it's waiting, and only on its own endpoint" {
+  var endpoint = endpoint_with(9), other = endpoint_with(9)
+  calls = ["answered", "canceled", "waiting"].map(word => endpoint.call(word, fixed(1m), start))
+  expect calls.map(call => endpoint.number_of(call)) == [1, 2, 3]
+  endpoint.receive(:answer(1, 42), start)
+  endpoint.cancel(calls[1])
+  expect calls.map(call => endpoint.number_of(call)) == [none, none, 3]
+
+  for _ in calls { _ = other.call("other", fixed(1m), start) }
+  expect other.number_of(calls[2]) is none
 }
 
 test "a second reply is a violation, and doesn't end the call again" {

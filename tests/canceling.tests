@@ -10,7 +10,8 @@ test "a canceled call ends at once, and holds its number until any last reply" {
 
   endpoint.receive(each(:stopped(1), :answer(1, 42), :failure(1, :busy)), start)
   expect events_of(edit endpoint).is_empty()
-  expect endpoint.call("next", fixed(1m), start).number == 1
+  next = endpoint.call("next", fixed(1m), start)
+  expect endpoint.number_of(next) == 1
 }
 
 test "a call is canceled only once" {

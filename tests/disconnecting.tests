@@ -46,6 +46,7 @@ test "an end that isn't told of a disconnect gets what was sent, and times out t
   var caller = endpoint_with(2), callee = endpoint_with(2)
   sent = caller.call("sent", fixed(5s), start)
   dropped = caller.call("dropped", fixed(5s), start)
+  expect caller.number_of(sent) == 1
   for message in messages_of(edit caller) { callee.receive(message, start) }
   [:requested(first, _), :requested(second, _)] = events_of(edit callee) else panic("two were made")
   callee.answer(first, 1)
@@ -58,6 +59,7 @@ test "an end that isn't told of a disconnect gets what was sent, and times out t
   expect events_of(edit caller) == [:ended(sent, :answered(1)), :ended(dropped, :timed_out)]
 
   // Nothing will confirm the cancel, so only the answered call's number is free.
-  expect caller.call("unheard", fixed(5s), start + 5s).number == sent.number
+  unheard = caller.call("unheard", fixed(5s), start + 5s)
+  expect caller.number_of(unheard) == 1
   expect caller.call("refused", fixed(5s), start + 5s) fails :no_free_number
 }

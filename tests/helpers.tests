@@ -1,4 +1,4 @@
-import awaiting { Endpoint, Event, Job, Message, Number, NumberRange, Timeouts }
+import awaiting { Call, Endpoint, Event, Job, Message, Number, NumberRange, Timeouts }
 import uuid { Uuid }
 
 // The four payloads have different types, so that a mix-up doesn't compile.
@@ -20,6 +20,11 @@ pub fn endpoint_with(last: Number) -> TestEndpoint {
   require last >= 1
 
   TestEndpoint.new(NumberRange { first: 1, last }, new_id())
+}
+
+// Returns the number of a call that's known to have one.
+pub fn number_of(endpoint: TestEndpoint, call: Call) -> Number {
+  endpoint.number_of(call) else panic("the call has no number")
 }
 
 pub fn messages_of(edit endpoint: TestEndpoint) -> List<TestMessage> {

@@ -2,7 +2,8 @@
 import awaiting { Call, Job, Number, Outcome, Refusal, Timeouts, Violation }
 import random
 import ./helpers {
-  Problem, TestEndpoint, TestEvent, TestMessage, endpoint_with, events_of, messages_of, start,
+  Problem, TestEndpoint, TestEvent, TestMessage, endpoint_with, events_of, messages_of, number_of,
+  start,
 }
 
 const last_number: Number = 3
@@ -42,6 +43,7 @@ type Model {
 
 type ModelCall {
   call: Call,
+  number: Number,
   timeouts: Timeouts,
   made: MonotonicTime,
   last_heard: MonotonicTime,
@@ -56,7 +58,7 @@ fn ModelCall.deadline(self) -> MonotonicTime {
 }
 
 fn Model.find_call(self, number: Number) -> Int? {
-  @calls.find_where(made => made.call.number == number and not made.has_last_reply)
+  @calls.find_where(made => made.number == number and not made.has_last_reply)
 }
 
 fn Model.find_job(self, number: Number) -> Int? {
@@ -66,7 +68,7 @@ fn Model.find_job(self, number: Number) -> Int? {
 // This range is too small for 1,024 numbers to rest. resting.tests has wider ones.
 fn Model.take_number(edit self) -> Number {
   for number in 1..=last_number {
-    if @calls.all(made => made.call.number != number) { return number }
+    if @calls.all(made => made.number != number) { return number }
   }
 
   @resting.remove(0)
@@ -87,7 +89,7 @@ fn Model.end(edit self, at: Int, take outcome: Outcome<Int, Problem>) {
 
 fn Model.abandon(edit self, at: Int, take outcome: Outcome<Int, Problem>) {
   @end(at, outcome)
-  @messages.push(:cancel(@calls[at].call.number))
+  @messages.push(:cancel(@calls[at].number))
 }
 
 fn Model.advance(edit self) {
@@ -161,11 +163,12 @@ fn Trial.call(edit self, timeouts: Timeouts) {
   }
 
   call = @endpoint.call("work", timeouts, now)
-  expect 1 <= call.number <= last_number and @model.find_call(call.number) is none
-  expect call.number == @model.take_number()
+  number = number_of(@endpoint, call)
+  expect 1 <= number <= last_number and @model.find_call(number) is none
+  expect number == @model.take_number()
   expect @model.calls.all(made => made.call != call)
-  @model.calls.push(ModelCall { call, timeouts, made: now, last_heard: now })
-  @model.messages.push(:request(call.number, "work"))
+  @model.calls.push(ModelCall { call, number, timeouts, made: now, last_heard: now })
+  @model.messages.push(:request(number, "work"))
 }
 
 fn Trial.cancel(edit self, back: Small) {
@@ -234,7 +237,11 @@ fn Trial.compare_state(self) {
   expect @endpoint.is_connected == @model.is_connected
   expect @endpoint.next_deadline()
     == @model.waiting().first().map(at => @model.calls[at].deadline())
-  for made in @model.calls { expect @endpoint.is_waiting(made.call) == not made.has_ended }
+  for made in @model.calls {
+    expect @endpoint.is_waiting(made.call) == not made.has_ended
+    expect @endpoint.number_of(made.call) == if made.has_ended { none } else { some(made.number) }
+  }
+
   for taken in @model.jobs {
     expect @endpoint.is_wanted(taken.job) == not (taken.is_finished or taken.is_canceled)
   }

@@ -55,7 +55,7 @@ fn Side.act(edit self, edit peer: Side, action: Action, now: MonotonicTime) {
   match action {
     :call => if @endpoint.can_call() {
       call = @endpoint.call(@made.size, timeouts, now)
-      expect not peer.may_reply_to(call.number)
+      expect @endpoint.number_of(call) is some(number) and not peer.may_reply_to(number)
       @made.push(Made { call, at: now })
     }
     :cancel(pick) => if edit @made.get(@made.size - 1 - pick) is some(made) {

@@ -1,5 +1,5 @@
 import awaiting { Timeouts }
-import ./helpers { endpoint_with, events_of, job_from_peer, messages_of, start }
+import ./helpers { endpoint_with, events_of, job_from_peer, messages_of, number_of, start }
 
 const timeouts = Timeouts { idle: 5s, total: 12s }
 
@@ -28,7 +28,7 @@ test "progress extends only its own call" {
   var endpoint = endpoint_with(9)
   busy = endpoint.call("busy", timeouts, start)
   quiet = endpoint.call("quiet", timeouts, start)
-  endpoint.receive(:progress(busy.number, 30), start + 4s)
+  endpoint.receive(:progress(number_of(endpoint, busy), 30), start + 4s)
   endpoint.advance(start + 5s)
   expect endpoint.is_waiting(busy) and not endpoint.is_waiting(quiet)
 }

@@ -2,16 +2,17 @@
 import awaiting { Call, Number, NumberRange, Timeouts, Violation }
 import random
 import ./helpers {
-  TestEndpoint, TestMessage, endpoint_with, events_of, fixed, messages_of, new_id, start,
+  TestEndpoint, TestMessage, endpoint_with, events_of, fixed, messages_of, new_id, number_of, start,
 }
 
 test "a repeated answer is a violation, and the next call gets its own" {
   var endpoint = endpoint_with(255)
   first = endpoint.call("first", fixed(1m), start)
+  expect endpoint.number_of(first) == 1
   endpoint.receive(:answer(1, 42), start)
   second = endpoint.call("second", fixed(1m), start)
   expect endpoint.receive(:answer(1, 42), start) fails :unexpected_reply(1)
-  expect first.number == 1 and second.number == 2 and endpoint.is_waiting(second)
+  expect endpoint.number_of(second) == 2 and endpoint.is_waiting(second)
 
   endpoint.receive(:answer(2, 7), start)
   expect events_of(edit endpoint) == [:ended(first, :answered(42)), :ended(second, :answered(7))]
@@ -22,8 +23,9 @@ test "one repeated answer in a thousand calls makes none of them wrong" {
   var wire = Deque<TestMessage>(), violations = List<Violation>(), wrong = 0
   for request in 0..1000 {
     call = endpoint.call("{request}", fixed(1m), start)
-    wire.push_back(:answer(call.number, request))
-    if request == 0 { wire.push_back(:answer(call.number, request)) }
+    number = number_of(endpoint, call)
+    wire.push_back(:answer(number, request))
+    if request == 0 { wire.push_back(:answer(number, request)) }
 
     // This stops reading once the call has ended, so the repeat arrives after the second is made.
     while endpoint.is_waiting(call) and wire.pop_front() is some(message) {
@@ -44,7 +46,7 @@ test "a report just after the answer is a violation, and doesn't extend the next
   endpoint.receive(:answer(1, 42), start + 1s)
   second = endpoint.call("second", timeouts, start + 1s)
   expect endpoint.receive(:progress(1, 99), start + 4s) fails :unexpected_reply(1)
-  expect second.number == 2 and endpoint.next_deadline() == start + 6s
+  expect endpoint.number_of(second) == 2 and endpoint.next_deadline() == start + 6s
   expect events_of(edit endpoint) == [:ended(first, :answered(42))]
 }
 
@@ -53,7 +55,8 @@ fn make_calls(edit endpoint: TestEndpoint, count: Size) -> List<Call> {
 }
 
 fn next_numbers(edit endpoint: TestEndpoint, count: Size) -> List<Number> {
-  make_calls(edit endpoint, count).map(call => call.number)
+  calls = make_calls(edit endpoint, count)
+  calls.map(call => number_of(endpoint, call))
 }
 
 test "unused numbers come first, and then freed ones in the order that they were freed" {
@@ -67,7 +70,7 @@ test "unused numbers come first, and then freed ones in the order that they were
 test "an abandoned call's number joins the line when the peer confirms it" {
   var endpoint = endpoint_with(3)
   calls = make_calls(edit endpoint, 3)
-  expect calls.map(call => call.number) == [1, 2, 3] and endpoint.cancel(calls[0])
+  expect calls.map(call => number_of(endpoint, call)) == [1, 2, 3] and endpoint.cancel(calls[0])
   endpoint.receive(:answer(3, 42), start)
   endpoint.receive(:failure(2, :busy), start)
   endpoint.receive(:stopped(1), start)
@@ -78,8 +81,8 @@ test "a freed number is preferred to an unused one only while 1,024 are resting"
   var endpoint = TestEndpoint.new(NumberRange { first: 0, last: 0xffff_ffff }, new_id())
   for expected in 0..1024 {
     call = endpoint.call("work", fixed(1m), start)
-    expect call.number == expected
-    endpoint.receive(:answer(call.number, 42), start)
+    expect number_of(endpoint, call) == expected
+    endpoint.receive(:answer(number_of(endpoint, call), 42), start)
   }
 
   expect next_numbers(edit endpoint, 2) == [0, 1024]
@@ -93,7 +96,7 @@ test "a second reply that comes once its number is reused is taken for the new c
   first = endpoint.call("first", fixed(1m), start)
   endpoint.receive(:answer(7, 42), start)
   second = endpoint.call("second", fixed(1m), start)
-  expect second.number == 7
+  expect endpoint.number_of(second) == 7
   expect messages_of(edit endpoint) == [:request(7, "first"), :request(7, "second")]
   endpoint.receive(:answer(7, 42), start)
   expect events_of(edit endpoint) == [:ended(first, :answered(42)), :ended(second, :answered(42))]
@@ -121,18 +124,19 @@ test "in a wide range, numbers go round in order, and no repeat with a resting o
     if rng.below(40) >= open.size {
       call = endpoint.call("work", fixed(1m), start)
       if highest_used == last or resting.size >= 1024 {
-        expect call.number == resting.pop_front()
+        expect number_of(endpoint, call) == resting.pop_front()
       } else {
         highest_used += 1
-        expect call.number == highest_used
+        expect number_of(endpoint, call) == highest_used
       }
 
       open.push(call)
     } else {
       call = open.swap_remove(rng.below(open.size))
-      endpoint.receive(:answer(call.number, call.serial), start)
+      number = number_of(endpoint, call)
+      endpoint.receive(:answer(number, call.serial), start)
       expect endpoint.next_event() == :ended(call, :answered(call.serial))
-      resting.push_back(call.number)
+      resting.push_back(number)
     }
 
     if not resting.is_empty() {
