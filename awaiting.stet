@@ -13,7 +13,7 @@ import sorted
 import uuid { Uuid }
 import ./incoming { Incoming }
 import ./numbers
-import ./outgoing { Outgoing, Wait }
+import ./outgoing { Leftover, Outgoing, Queued, Wait }
 
 pub type Number = numbers.Number
 pub type NumberRange = numbers.NumberRange
@@ -46,7 +46,11 @@ pub type Outcome<Answer, Failure> =
 
 // What an endpoint tells its user.
 pub type Event<Request, Answer, Progress, Failure> =
+  // A call that was queued has got a number, and its request is being sent.
+  | started(Call, Number)
   | progressed(Call, Progress)
+  // A call is ending in the queue, so the peer never saw this request. Its `ended` event is next.
+  | handed_back(Call, Request)
   | ended(Call, Outcome<Answer, Failure>)
   // The peer has made a call. Finish it with `answer`, `reject` or `stop`.
   | requested(Job, Request)
@@ -84,7 +88,8 @@ Violation is Shown {
 pub unique type Endpoint<Request: Owned, Answer: Owned, Progress: Owned, Failure: Owned> {
   pub readonly id: Uuid,
   pub readonly is_connected: Bool,
-  outgoing: Outgoing,
+  pub readonly queue_limit: Size,
+  outgoing: Outgoing<Request>,
   incoming: Incoming,
   outbox: Deque<Message<Request, Answer, Progress, Failure>>,
   events: Deque<Event<Request, Answer, Progress, Failure>>,
@@ -107,6 +112,9 @@ pub unique type Endpoint<Request: Owned, Answer: Owned, Progress: Owned, Failure
   claim if not @is_connected {
     @outbox.is_empty() and every number: Number { not @owes(number) }
   }
+
+  // No call is queued while a number is free.
+  claim if @outgoing.queued_count() > 0 { @outgoing.is_full() }
 
   // Its calls and its jobs all have its id.
   claim every call in @made { call.endpoint == @id }
@@ -144,11 +152,14 @@ pub unique type Endpoint<Request: Owned, Answer: Owned, Progress: Owned, Failure
 
   claim every pub method { @id == (old self).id and @range() == (old self).range() }
 
-  // A waiting call's hard deadline never moves, and its deadline never comes closer.
+  // A waiting call's hard deadline never moves. Its deadline never comes closer, except when it
+  // leaves the queue, and so starts its idle timeout.
   claim every pub method {
     every call: Call {
       if (old self).wait_of(call) is some(before) and @wait_of(call) is some(after) {
-        before.deadline <= after.deadline <= after.hard_deadline
+        has_started = (old self).is_queued(call) and not @is_queued(call)
+        (has_started or before.deadline <= after.deadline)
+          and after.deadline <= after.hard_deadline
           and after.hard_deadline == before.hard_deadline
       }
     }
@@ -164,7 +175,9 @@ pub unique type Endpoint<Request: Owned, Answer: Owned, Progress: Owned, Failure
   claim every pub method except [receive] { @freed == old @freed }
   claim every pub method except [call, receive] { @resting() == (old self).resting() }
 
-  // Only the listed methods can change the connection, the jobs, the calls or the events.
+  // Only the listed methods can change the limit, the connection, the jobs, the calls or the
+  // events.
+  claim every pub method except [set_queue_limit] { @queue_limit == old @queue_limit }
   claim every pub method except [disconnect] { @is_connected == (old self).is_connected }
   claim every pub method except [answer, disconnect, receive, reject, stop] {
     identical(@incoming, (old self).incoming)
@@ -204,12 +217,14 @@ pub unique type Endpoint<Request: Owned, Answer: Owned, Progress: Owned, Failure
 pub fn Endpoint.new(range: NumberRange, id: Uuid) -> Endpoint<Request, Answer, Progress, Failure> {
   claim never panics
   claim result.is_connected and result.range() == range and result.id == id
+  claim result.queue_limit == 0
   claim result.outbox.is_empty() and result.events.is_empty()
   claim every number: Number { not result.holds(number) and not result.owes(number) }
 
   Endpoint {
     id,
     is_connected: true,
+    queue_limit: 0,
     outgoing: Outgoing(range),
     incoming: Incoming(),
     outbox: Deque(),
@@ -219,6 +234,15 @@ pub fn Endpoint.new(range: NumberRange, id: Uuid) -> Endpoint<Request, Answer, P
     reported: proof_only([]),
     freed: proof_only([]),
   }
+}
+
+// Sets how many calls may be queued while every number is held. It starts at 0, and lowering it
+// ends no call.
+pub fn Endpoint.set_queue_limit(edit self, limit: Size) {
+  claim never panics
+  claim @queue_limit == limit
+
+  @queue_limit = limit
 }
 
 // Returns the next message to send. Send them all, in this order.
@@ -268,13 +292,18 @@ pub fn Endpoint.next_deadline(self) -> MonotonicTime? {
 }
 
 // Times out each call whose deadline is at or before now, earliest first. As with `cancel`, the
-// peer is asked to stop, and the call's number is held back.
+// peer is asked to stop and the call's number is held back, or a queued call's request is handed
+// back.
 pub fn Endpoint.advance(edit self, now: MonotonicTime) {
   claim never panics
   claim terminates
   claim every number: Number { @outgoing.wait_on(number) == (old self).wait_at(number, now) }
+  claim every call: Call {
+    identical(@outgoing.queued(call), (old @outgoing).queued_at(call, now))
+  }
 
-  // Each of those calls is reported as timed out and sends one cancel, and nothing else is added.
+  // Each of those calls is reported as timed out, and either sends one cancel or has its request
+  // handed back. Nothing else is added.
   claim identical(@events.items(), (old self).events_at(now))
   claim identical(@outbox.items(), (old self).outbox_at(now))
 
@@ -284,6 +313,10 @@ pub fn Endpoint.advance(edit self, now: MonotonicTime) {
   while @outgoing.earliest() is some((deadline, call)) and deadline <= now {
     decreases @outgoing.waiting_count()
     invariant every number: Number { @wait_at(number, now) == (old self).wait_at(number, now) }
+    invariant every other: Call {
+      identical(@outgoing.queued_at(other, now), (old @outgoing).queued_at(other, now))
+    }
+
     invariant identical(@events_at(now), (old self).events_at(now))
     invariant identical(@outbox_at(now), (old self).outbox_at(now))
 
@@ -295,11 +328,9 @@ pub fn Endpoint.advance(edit self, now: MonotonicTime) {
 pub fn Endpoint.can_call(self) -> Bool {
   claim never panics
   claim result
-    == (@is_connected and not every number: Number {
-      if @range().has(number) { @holds(number) }
-    })
+    == (@is_connected and (@has_free_number() or @outgoing.queued_count() < @queue_limit))
 
-  @is_connected and not @outgoing.is_full()
+  @is_connected and (not @outgoing.is_full() or @outgoing.queued_count() < @queue_limit)
 }
 
 // Whether a call has yet to end.
@@ -309,7 +340,15 @@ pub fn Endpoint.is_waiting(self, call: Call) -> Bool {
   @outgoing.is_waiting(call)
 }
 
-// Returns the number that a waiting call has, or none if the call has ended.
+// Whether a call is waiting for a number. Nothing has been sent for it.
+pub fn Endpoint.is_queued(self, call: Call) -> Bool {
+  claim never panics
+  claim result == (@is_waiting(call) and @number_of(call) is none)
+
+  @outgoing.is_queued(call)
+}
+
+// Returns the number that a waiting call has, or none if the call is queued or has ended.
 pub fn Endpoint.number_of(self, call: Call) -> Number? {
   claim never panics
   claim every number: Number { (result == number) == (@call_on(number) == call) }
@@ -317,14 +356,15 @@ pub fn Endpoint.number_of(self, call: Call) -> Number? {
   @outgoing.number_of(call)
 }
 
-// Starts a call, whose outcome will come as one `:ended` event.
+// Makes a call, whose outcome will come as one `:ended` event. If every number is held, it's
+// queued, so long as the limit allows.
 pub fn Endpoint.call(
   edit self,
   take request: Request,
   timeouts: Timeouts,
   now: MonotonicTime,
 ) -> Call fails Refusal {
-  // The second of these comes at 2^48 waiting calls, which is more than any range has numbers.
+  // The second of these comes at 2^48 waiting calls, which would take petabytes of memory.
   claim never panics except [numbers.count_up, sorted.SortedMap.count_one_more]
   claim succeeds == (old self).can_call()
   claim if succeeds {
@@ -335,12 +375,19 @@ pub fn Endpoint.call(
 
   claim (fails :disconnected) == not @is_connected
 
-  claim if succeeds {
+  claim if succeeds and (old self).has_free_number() {
     @number_of(result) is some(number)
       and @range().has(number)
       and not (old self).holds(number)
       and @has_sent(:request(number, old request), old self)
       and @sent == old @sent + [(result, number)]
+  }
+
+  claim if succeeds and not (old self).has_free_number() {
+    identical(@outgoing.queued(result), some(Queued { request: old request, timeouts, made: now }))
+      and @outgoing.differs_only_in_queue(result, old @outgoing)
+      and identical(@outbox.items(), (old @outbox).items())
+      and @sent == old @sent
   }
 
   // It gets the lowest number that was never used. But if there's none, or 1,024 are resting, it
@@ -357,25 +404,39 @@ pub fn Endpoint.call(
     @wait_of(result) is some(wait)
       and wait.idle == timeouts.idle
       and wait.hard_deadline == now + timeouts.total
-      and wait.deadline == now + min(timeouts.idle, timeouts.total)
+      and wait.deadline
+        == now
+          + if @is_queued(result) { timeouts.total } else { min(timeouts.idle, timeouts.total) }
   }
 
   if not @is_connected { fail :disconnected }
-  (call, number) = @outgoing.start(@id, timeouts, now) else fail :no_free_number
+  if not @can_call() { fail :no_free_number }
+  call = if @outgoing.start(@id, timeouts, now) is some((started, number)) {
+    @outbox.push_back(:request(number, request))
+    @sent = proof_only(@sent + [(started, number)])
+    started
+  } else {
+    @outgoing.enqueue(@id, Queued { request, timeouts, made: now })
+  }
+
   @made = proof_only(@made + [call])
-  @sent = proof_only(@sent + [(call, number)])
-  @outbox.push_back(:request(number, request))
   call
 }
 
 // Ends a call as canceled, and asks the peer to stop. Its number is held back until the peer's last
-// reply arrives. Returns false, and does nothing, if the call has already ended.
+// reply arrives. A queued call sends nothing, and its request is handed back. Returns false, and
+// does nothing, if the call has already ended.
 pub fn Endpoint.cancel(edit self, call: Call) -> ignorable Bool {
   claim never panics
   claim result == (old self).is_waiting(call)
   claim if (old self).number_of(call) is some(number) {
     identical(@events.items(), (old @events).items() + [:ended(call, :canceled)])
       and identical(@outbox.items(), (old @outbox).items() + [:cancel(number)])
+  } else if (old @outgoing).queued(call) is some(queued) {
+    identical(
+      @events.items(),
+      (old @events).items() + [:handed_back(call, queued.request), :ended(call, :canceled)],
+    ) and identical(@outbox.items(), (old @outbox).items())
   } else {
     identical(self, old self)
   }
@@ -388,8 +449,12 @@ pub fn Endpoint.cancel(edit self, call: Call) -> ignorable Bool {
 }
 
 fn Endpoint.abandon(edit self, call: Call, take outcome: Outcome<Answer, Failure>) -> Bool {
-  number = @outgoing.abandon(call) else return false
-  @outbox.push_back(:cancel(number))
+  match @outgoing.abandon(call) {
+    some(:number(number)) => @outbox.push_back(:cancel(number))
+    some(:request(request)) => @events.push_back(:handed_back(call, request))
+    none => return false
+  }
+
   @events.push_back(:ended(call, outcome))
   true
 }
@@ -466,7 +531,8 @@ pub fn Endpoint.stop(edit self, job: Job) -> ignorable Bool {
 }
 
 // Says that the connection has ended for good. Each waiting call ends as disconnected, each job is
-// over, and unsent messages are dropped. Events are kept, so go on taking those.
+// over, and unsent messages are dropped. Queued calls have their requests handed back. Events are
+// kept, so go on taking those.
 pub fn Endpoint.disconnect(edit self) {
   claim never panics
   claim terminates
@@ -492,7 +558,8 @@ pub fn Endpoint.disconnect(edit self) {
 }
 
 // Takes in a message from the peer. It advances to now first, so a reply is late or on time however
-// seldom `advance` is called. After `disconnect`, messages are ignored.
+// seldom `advance` is called. If the message frees a number, the oldest queued call starts with it.
+// After `disconnect`, messages are ignored.
 pub fn Endpoint.receive(
   edit self,
   take message: Message<Request, Answer, Progress, Failure>,
@@ -515,15 +582,39 @@ pub fn Endpoint.receive(
   }
 
   // Calls time out just as they do in `advance`, even if the message is a violation. The message
-  // itself sends nothing, and adds at most one event.
-  claim if @is_connected {
-    identical(@outbox.items(), (old self).outbox_at(now))
-      and identical(
-        @events.items(),
-        (old self).events_at(now) + (old self).events_for(old message, now),
-      )
-  } else {
+  // itself adds at most one event. If a call starts, its event and its request come last.
+  spec freed = (old self).number_freed_by(old message)
+  spec started = if freed is none { none } else { (old @outgoing).next_in_line(now) }
+  spec events = (old self).events_at(now) + (old self).events_for(old message, now)
+
+  claim if not @is_connected {
     identical(self, old self)
+  } else if freed is some(number) and started is some(call) {
+    (old @outgoing).queued_at(call, now) is some(queued)
+      and identical(@outbox.items(), (old self).outbox_at(now) + [:request(number, queued.request)])
+      and identical(@events.items(), events + [:started(call, number)])
+      and @sent == old @sent + [(call, number)]
+  } else {
+    identical(@outbox.items(), (old self).outbox_at(now))
+      and identical(@events.items(), events)
+      and @sent == old @sent
+  }
+
+  // A freed number goes to the oldest queued call that isn't due, and the others stay as they were.
+  claim if freed is some(number) { @call_on(number) == started }
+  claim every call: Call {
+    identical(
+      @outgoing.queued(call),
+      if started == call { none } else { (old @outgoing).queued_at(call, now) },
+    )
+  }
+
+  // Its idle timeout starts now, or when it was made if that's later.
+  claim if started is some(call) and (old @outgoing).queued(call) is some(queued) {
+    @wait_of(call) is some(wait)
+      and wait.idle == queued.timeouts.idle
+      and wait.deadline
+        == min(max(now, queued.made) + queued.timeouts.idle, queued.made + queued.timeouts.total)
   }
 
   // Only a valid request opens a job, and only its own cancel makes a job unwanted.
@@ -538,18 +629,16 @@ pub fn Endpoint.receive(
       and @is_wanted(job) == (is_new or ((old self).is_wanted(job) and not is_canceled))
   }
 
-  // A last reply frees its number, and nothing else does.
+  // A last reply frees its number, and nothing else does. It's held again if a call starts with it.
   claim every number: Number {
-    @holds(number)
-      == ((old self).holds(number)
-        and not (@is_connected and (old message).is_last_reply_to(number)))
+    @holds(number) == if freed == number { started is not none } else { (old self).holds(number) }
   }
 
-  // That number joins the back of the line, whether its call was waiting or abandoned.
-  claim if @is_connected
-      and succeeds
-      and (old message) is :answer(number, _) | :failure(number, _) | :stopped(number) {
-    @freed == old @freed + [number] and @resting() == (old self).resting() + [number]
+  // Otherwise it joins the back of the line, whether its call was waiting or abandoned.
+  claim if freed is some(number) {
+    @freed == old @freed + [number]
+      and @resting()
+        == if started is none { (old self).resting() + [number] } else { (old self).resting() }
   } else {
     @freed == old @freed and @resting() == (old self).resting()
   }
@@ -557,14 +646,14 @@ pub fn Endpoint.receive(
   // An answer or a failure that's in time goes, unchanged, to the call that has its number.
   claim if (old message) is :answer(number, sent)
       and (old self).wait_at(number, now) is some(wait) {
-    @events.last() is some(:ended(call, :answered(given)))
+    @events.get((old self).events_at(now).size) is some(:ended(call, :answered(given)))
       and call == wait.call
       and identical(given, sent)
   }
 
   claim if (old message) is :failure(number, sent)
       and (old self).wait_at(number, now) is some(wait) {
-    @events.last() is some(:ended(call, :failed(given)))
+    @events.get((old self).events_at(now).size) is some(:ended(call, :failed(given)))
       and call == wait.call
       and identical(given, sent)
   }
@@ -572,14 +661,13 @@ pub fn Endpoint.receive(
   // A call goes on waiting unless it's overdue or this is its last reply, and only its own progress
   // extends it.
   claim every number: Number {
-    @outgoing.wait_on(number)
-      == if (old message).is_last_reply_to(number) {
-        none
-      } else if (old message) is :progress(about, _) and about == number {
-        (old self).wait_at(number, now)?.extended(now)
-      } else {
-        (old self).wait_at(number, now)
-      }
+    freed == number
+      or @outgoing.wait_on(number)
+        == if (old message) is :progress(about, _) and about == number {
+          (old self).wait_at(number, now)?.extended(now)
+        } else {
+          (old self).wait_at(number, now)
+        }
   }
 
   if not @is_connected { return }
@@ -588,9 +676,9 @@ pub fn Endpoint.receive(
     :request(number, request) => @receive_request(number, request)
     :cancel(number) => @receive_cancel(number)
     :progress(number, progress) => @receive_progress(number, progress, now)
-    :answer(number, answer) => @receive_last_reply(number, :answered(answer))
-    :failure(number, failure) => @receive_last_reply(number, :failed(failure))
-    :stopped(number) => @receive_last_reply(number, :canceled)
+    :answer(number, answer) => @receive_last_reply(number, :answered(answer), now)
+    :failure(number, failure) => @receive_last_reply(number, :failed(failure), now)
+    :stopped(number) => @receive_last_reply(number, :canceled, now)
   }
 }
 
@@ -615,11 +703,21 @@ fn Endpoint.receive_progress(edit self, number: Number, take progress: Progress,
   if @outgoing.extend(number, now) is some(call) { @events.push_back(:progressed(call, progress)) }
 }
 
-fn Endpoint.receive_last_reply(edit self, number: Number, take outcome: Outcome<Answer, Failure>)
-    fails Violation {
+fn Endpoint.receive_last_reply(
+  edit self,
+  number: Number,
+  take outcome: Outcome<Answer, Failure>,
+  now: MonotonicTime,
+) fails Violation {
   if not @outgoing.holds(number) { fail :unexpected_reply(number) }
   if @outgoing.finish(number) is some(call) { @events.push_back(:ended(call, outcome)) }
   @freed = proof_only(@freed + [number])
+
+  // Calls are only queued while no other number is free, so the oldest gets this one.
+  (call, given, request) = @outgoing.start_queued(now) else return
+  @events.push_back(:started(call, given))
+  @outbox.push_back(:request(given, request))
+  @sent = proof_only(@sent + [(call, given)])
 }
 
 // The claims above are written in these terms, which are never compiled.
@@ -636,6 +734,24 @@ pub spec fn Endpoint.holds(self, number: Number) -> Bool { @outgoing.holds(numbe
 
 // The numbers that have been freed and not used again, oldest first.
 spec fn Endpoint.resting(self) -> [Number] { @outgoing.resting() }
+
+spec fn Endpoint.has_free_number(self) -> Bool {
+  any number: Number { @range().has(number) and not @holds(number) }
+}
+
+// The number that a message would free.
+spec fn Endpoint.number_freed_by(
+  self,
+  message: Message<Request, Answer, Progress, Failure>,
+) -> Number? {
+  if @is_connected
+      and message is :answer(number, _) | :failure(number, _) | :stopped(number)
+      and @holds(number) {
+    number
+  } else {
+    none
+  }
+}
 
 spec fn Endpoint.is_unused(self, number: Number) -> Bool {
   @range().has(number) and not @outgoing.was_used(number)
@@ -658,19 +774,35 @@ spec fn Endpoint.wait_at(self, number: Number, now: MonotonicTime) -> Wait? {
   if @outgoing.wait_on(number) is some(wait) and now < wait.deadline { wait } else { none }
 }
 
+// What the user is told as these calls end, each with what it leaves.
+spec fn events_of<Request: Owned, Answer: Owned, Progress: Owned, Failure: Owned>(
+  leftovers: [(Call, Leftover<Request>?)],
+  outcome: Outcome<Answer, Failure>,
+) -> [Event<Request, Answer, Progress, Failure>] {
+  (call, leftover) = leftovers.first() else return []
+  rest = events_of<Request, Answer, Progress, Failure>(leftovers[1..], outcome)
+  if leftover is some(:request(request)) {
+    [:handed_back(call, request), :ended(call, outcome)] + rest
+  } else {
+    [:ended(call, outcome)] + rest
+  }
+}
+
 // The events, once the calls that are due by now have timed out.
 spec fn Endpoint.events_at(
   self,
   now: MonotonicTime,
 ) -> [Event<Request, Answer, Progress, Failure>] {
-  @events.items() + @outgoing.due(now)
-    .map(call => Event<Request, Answer, Progress, Failure>.ended(call, :timed_out))
+  @events.items()
+    + events_of<Request, Answer, Progress, Failure>(@outgoing.leftovers(now), :timed_out)
 }
 
 // The events, once every waiting call has ended as disconnected.
 spec fn Endpoint.events_if_cut_off(self) -> [Event<Request, Answer, Progress, Failure>] {
-  @events.items() + @outgoing.due(MonotonicTime.distant_future())
-    .map(call => Event<Request, Answer, Progress, Failure>.ended(call, :disconnected))
+  @events.items() + events_of<Request, Answer, Progress, Failure>(
+    @outgoing.leftovers(MonotonicTime.distant_future()),
+    :disconnected,
+  )
 }
 
 // The unsent messages, once the calls that are due by now have timed out.

@@ -1,5 +1,5 @@
-// The calls that this end has made, the numbers that they hold, and their deadlines. Payloads never
-// come here.
+// The calls that this end has made, the numbers that they hold, and their deadlines. The only
+// payloads that come here are the requests of queued calls.
 import sorted { SortedMap }
 import uuid { Uuid }
 import ./numbers { Number, NumberRange, Pool, count_up }
@@ -37,11 +37,30 @@ pub fn Wait.extended(self, now: MonotonicTime) -> Wait {
 // An abandoned call has ended for its caller, but the peer may still reply to it.
 type Holder = waiting(Wait) | abandoned
 
-pub type Outgoing {
+// A call that has no number yet.
+pub data Queued<Request: Owned> { request: Request, timeouts: Timeouts, made: MonotonicTime }
+
+// Its idle timeout hasn't started, so its only deadline is the hard one.
+pub fn Queued.wait(self, call: Call) -> Wait {
+  hard_deadline = @made + @timeouts.total
+  Wait { call, idle: @timeouts.idle, deadline: hard_deadline, hard_deadline }
+}
+
+// Returns its wait once it gets a number. The idle timeout never counts from before it was made.
+pub fn Queued.started(self, call: Call, now: MonotonicTime) -> Wait {
+  wait = @wait(call)
+  Wait { ..wait, deadline: min(max(now, @made) + wait.idle, wait.hard_deadline) }
+}
+
+// What's left of a call that ends without a reply: a number to hold back, or an unsent request.
+pub type Leftover<Request: Owned> = number(Number) | request(Request)
+
+pub type Outgoing<Request: Owned> {
   pool: Pool,
   held: Map<Number, Holder>,
   // The number of each call that's waiting on one, by its serial, which hashes faster than a Call.
   numbers: Map<Size, Number>,
+  queue: SortedMap<Call, Queued<Request>>,
   by_deadline: SortedMap<(MonotonicTime, Call), ()>,
   pub readonly next_serial: Size,
 }
@@ -55,21 +74,28 @@ pub type Outgoing {
   }
   claim every serial, number in @numbers { @wait_on(number)?.call.serial == serial }
 
-  // The index has each waiting call under its deadline, and nothing else.
+  claim @queue.is_valid()
+  claim every call: Call {
+    if @is_queued(call) { call.serial < @next_serial and not @numbers.has(call.serial) }
+  }
+
+  // The index has each waiting call, queued or not, under its deadline, and nothing else.
   claim @by_deadline.is_valid()
   claim every call: Call {
     if @wait_of(call) is some(wait) { @by_deadline.has((wait.deadline, call)) }
   }
   claim every entry in @by_deadline.entries() { @wait_of(entry.key.1)?.deadline == entry.key.0 }
 
-pub fn Outgoing.new(range: NumberRange) -> Outgoing {
+pub fn Outgoing.new(range: NumberRange) -> Outgoing<Request> {
   claim result.range() == range and result.next_serial == 0
   claim every number: Number { not result.holds(number) }
+  claim every call: Call { not result.is_waiting(call) }
 
   Outgoing {
     pool: Pool(range),
     held: Map(),
     numbers: Map(),
+    queue: SortedMap.new(),
     by_deadline: SortedMap.new(),
     next_serial: 0,
   }
@@ -93,9 +119,38 @@ pub fn Outgoing.number_of(self, call: Call) -> Number? {
   if @wait_on(number)?.call == call { number } else { none }
 }
 
-pub fn Outgoing.wait_of(self, call: Call) -> Wait? { @wait_on(try @number_of(call)) }
+pub fn Outgoing.wait_of(self, call: Call) -> Wait? {
+  if @number_of(call) is some(number) { @wait_on(number) } else { @queue.get(call)?.wait(call) }
+}
 
-pub fn Outgoing.is_waiting(self, call: Call) -> Bool { @number_of(call) is not none }
+pub fn Outgoing.is_queued(self, call: Call) -> Bool { @queue.has(call) }
+
+pub fn Outgoing.queued_count(self) -> Size { @queue.size }
+
+pub spec fn Outgoing.queued(self, call: Call) -> Queued<Request>? { @queue.get(call) }
+
+// What's kept of a queued call, unless it's overdue by now.
+pub spec fn Outgoing.queued_at(self, call: Call, now: MonotonicTime) -> Queued<Request>? {
+  if @queued(call) is some(queued) and now < queued.made + queued.timeouts.total {
+    queued
+  } else {
+    none
+  }
+}
+
+// The oldest queued call that isn't overdue by now.
+pub spec fn Outgoing.next_in_line(self, now: MonotonicTime) -> Call? {
+  claim if result is some(call) { @queued_at(call, now) is not none }
+  claim every call: Call {
+    if @queued_at(call, now) is not none { result is some(first) and first <= call }
+  }
+
+  @queue.entries().first_where(entry => @queued_at(entry.key, now) is not none)?.key
+}
+
+pub fn Outgoing.is_waiting(self, call: Call) -> Bool {
+  @number_of(call) is not none or @is_queued(call)
+}
 
 pub spec fn Outgoing.waiting_count(self) -> Int { @by_deadline.size }
 
@@ -144,6 +199,16 @@ pub spec fn Outgoing.due(self, now: MonotonicTime) -> [Call] {
   calls
 }
 
+// The same calls, each with what it would leave.
+pub spec fn Outgoing.leftovers(self, now: MonotonicTime) -> [(Call, Leftover<Request>?)] {
+  @due(now).map(call => (call, @leftover_of(call)))
+}
+
+pub spec fn Outgoing.leftover_of(self, call: Call) -> Leftover<Request>? {
+  if @number_of(call) is some(number) { return :number(number) }
+  :request((try @queued(call)).request)
+}
+
 spec fn Outgoing.deadline_of(self, call: Call) -> MonotonicTime {
   @wait_of(call)?.deadline else MonotonicTime.distant_future()
 }
@@ -188,6 +253,8 @@ pub fn Outgoing.start(
       and @differs_only_at(number, old self)
   }
 
+  claim identical(@queue, old @queue)
+
   number = try @pool.acquire()
   call = Call { serial: @next_serial, endpoint }
   count_up(edit @next_serial)
@@ -198,6 +265,33 @@ pub fn Outgoing.start(
   (call, number)
 }
 
+// Puts a new call at the back of the queue.
+pub fn Outgoing.enqueue(edit self, endpoint: Uuid, take queued: Queued<Request>) -> Call {
+  claim result == Call { serial: old @next_serial, endpoint } and @next_serial == result.serial + 1
+  claim identical(@queued(result), some(old queued)) and @differs_only_in_queue(result, old self)
+
+  call = Call { serial: @next_serial, endpoint }
+  count_up(edit @next_serial)
+  _ = @by_deadline.put((queued.wait(call).deadline, call), ())
+  _ = @queue.put(call, queued)
+  call
+}
+
+// Gives a free number to the oldest queued call, if there is one, and starts its idle timeout.
+pub fn Outgoing.start_queued(edit self, now: MonotonicTime) -> (Call, Number, Request)? {
+  proved require not @is_full()
+
+  entry = try @queue.pop_first()
+  call = entry.key
+  number = @pool.acquire() else panic("a number is free")
+  wait = entry.value.started(call, now)
+  @held[number] = :waiting(wait)
+  @numbers[call.serial] = number
+  _ = @by_deadline.remove((wait.hard_deadline, call))
+  _ = @by_deadline.put((wait.deadline, call), ())
+  (call, number, take entry.value.request)
+}
+
 // Extends the deadline of the call that has this number, and returns the call. Returns none if no
 // call is waiting on that number.
 pub fn Outgoing.extend(edit self, number: Number, now: MonotonicTime) -> Call? {
@@ -205,6 +299,7 @@ pub fn Outgoing.extend(edit self, number: Number, now: MonotonicTime) -> Call? {
   claim @wait_on(number) == (old self).wait_on(number)?.extended(now)
   claim @holds(number) == (old self).holds(number)
   claim @differs_only_at(number, old self) and @next_serial == old @next_serial
+  claim identical(@queue, old @queue)
 
   wait = try @wait_on(number)
   extended = wait.extended(now)
@@ -214,30 +309,33 @@ pub fn Outgoing.extend(edit self, number: Number, now: MonotonicTime) -> Call? {
   wait.call
 }
 
-// Ends a call, and returns the number that's now held back. Returns none if it had already ended.
-pub fn Outgoing.abandon(edit self, call: Call) -> Number? {
-  claim result == (old self).number_of(call)
+// Ends a call, and holds back its number if it has one. Returns none if it had already ended.
+pub fn Outgoing.abandon(edit self, call: Call) -> Leftover<Request>? {
+  claim identical(result, (old self).leftover_of(call))
   claim @waiting_count() == (old self).waiting_count() - Int(result is not none)
-  claim if result is some(number) {
-    @holds(number) and @wait_on(number) is none and @differs_only_at(number, old self)
-  } else {
-    identical(self, old self)
+  claim match result {
+    some(:number(number)) => @holds(number)
+      and @wait_on(number) is none
+      and @differs_only_at(number, old self)
+      and identical(@queue, old @queue)
+    some(:request(_)) => not @is_queued(call) and @differs_only_in_queue(call, old self)
+    none => identical(self, old self)
   }
 
   claim @next_serial == old @next_serial
 
   claim every now: MonotonicTime {
     if (old self).earliest() is some((deadline, first)) and first == call and deadline <= now {
-      (old self).due(now) == [call] + @due(now)
+      identical((old self).leftovers(now), [(call, result)] + @leftovers(now))
     }
   }
 
-  number = try @number_of(call)
-  @numbers.swap_remove(call.serial)
-  wait = @wait_on(number) else panic("a call with a number is waiting on it")
+  wait = try @wait_of(call)
   _ = @by_deadline.remove((wait.deadline, call))
+  if @queue.remove(call) is some(queued) { return :request(take queued.request) }
+  number = @numbers.swap_remove(call.serial) else panic("a call that isn't queued has a number")
   @held[number] = :abandoned
-  number
+  :number(number)
 }
 
 // Frees a number whose last reply has arrived. Returns the call that this ends, or none if the call
@@ -247,6 +345,7 @@ pub fn Outgoing.finish(edit self, number: Number) -> Call? {
 
   claim result == (old self).wait_on(number)?.call and not @holds(number)
   claim @differs_only_at(number, old self) and @next_serial == old @next_serial
+  claim identical(@queue, old @queue)
 
   @pool.release(number)
   some(:waiting(wait)) = @held.swap_remove(number) else return none
@@ -255,10 +354,17 @@ pub fn Outgoing.finish(edit self, number: Number) -> Call? {
   wait.call
 }
 
-pub spec fn Outgoing.differs_only_at(self, changed: Number, before: Outgoing) -> Bool {
+pub spec fn Outgoing.differs_only_at(self, changed: Number, before: Outgoing<Request>) -> Bool {
   @range() == before.range() and every number: Number {
     if number != changed {
       @holds(number) == before.holds(number) and @wait_on(number) == before.wait_on(number)
     }
   }
+}
+
+pub spec fn Outgoing.differs_only_in_queue(self, changed: Call, before: Outgoing<Request>) -> Bool {
+  identical((@pool, @held, @numbers), (before.pool, before.held, before.numbers))
+    and every call: Call {
+      call == changed or identical(@queued(call), before.queued(call))
+    }
 }

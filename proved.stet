@@ -50,6 +50,8 @@ pub spec fn reply_could_arrive(caller: Side, callee: Side, number: Number) -> Bo
 pub spec fn is_true(event: Told, here: Side, peer: Side) -> Bool {
   match event {
     :requested(job, request) => peer.calls.get(job.serial)?.request == request
+    :started(call, number) => here.end.sent_calls().has((call, number))
+    :handed_back(call, request) => here.calls.get(call.serial) == Made { call, request }
     :progressed(call, progress) => peer.given.has((call.serial, :progress(progress)))
     :ended(call, :answered(answer)) => peer.given.has((call.serial, :answer(answer)))
     :ended(call, :failed(failure)) => peer.given.has((call.serial, :failure(failure)))

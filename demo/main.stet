@@ -48,6 +48,8 @@ fn Device.handle_events(edit self) {
         @printing.retain(printing => printing.job != job)
         @link.stop(job)
       }
+      :started(call, number) => Console.print("{@name}: {@titles[call]} is number {number}")
+      :handed_back(call, _) => Console.print("{@name}: {@titles[call]} was never sent")
       :progressed(call, left) => Console.print("{@name}: {@titles[call]} has {left} to go")
       :ended(call, outcome) => {
         title = @titles.swap_remove(call) else panic("a call ends only once")

@@ -86,6 +86,7 @@ fn Side.handle_events(edit self, peer: Side, now: MonotonicTime) {
         work = @work.first_where(work => work.job == job) else panic("it was never requested")
         expect peer.made[work.request].was_abandoned or not @endpoint.is_connected
       }
+      :started(_, _) | :handed_back(_, _) => panic("neither end has a queue")
       :progressed(call, request) => {
         made = @made[request]
         expect made.call == call and made.endings == 0 and now < made.at + timeouts.total
