@@ -19,6 +19,7 @@ pub type Number = numbers.Number
 pub type NumberRange = numbers.NumberRange
 pub type Call = outgoing.Call
 pub type Timeouts = outgoing.Timeouts
+pub type Counts = outgoing.Counts
 pub type Job = incoming.Job
 
 // What two endpoints send each other. Each end numbers its own calls, so the same number can be in
@@ -354,6 +355,20 @@ pub fn Endpoint.number_of(self, call: Call) -> Number? {
   claim every number: Number { (result == number) == (@call_on(number) == call) }
 
   @outgoing.number_of(call)
+}
+
+// Says where this end's calls and numbers are. No number is held once the connection has ended.
+pub fn Endpoint.counts(self) -> Counts {
+  claim never panics
+  claim result
+    == if @is_connected {
+      @outgoing.counts()
+    } else {
+      Counts { queued: 0, numbered: 0, abandoned: 0 }
+    }
+
+  counts = @outgoing.counts()
+  if @is_connected { counts } else { Counts { ..counts, abandoned: 0 } }
 }
 
 // Makes a call, whose outcome will come as one `:ended` event. If every number is held, it's

@@ -55,6 +55,10 @@ pub fn Queued.started(self, call: Call, now: MonotonicTime) -> Wait {
 // What's left of a call that ends without a reply: a number to hold back, or an unsent request.
 pub type Leftover<Request: Owned> = number(Number) | request(Request)
 
+// How many calls are queued, how many are waiting with a number, and how many numbers are held for
+// calls that were canceled or timed out.
+pub data Counts { queued: Size, numbered: Size, abandoned: Size }
+
 pub type Outgoing<Request: Owned> {
   pool: Pool,
   held: Map<Number, Holder>,
@@ -73,6 +77,7 @@ pub type Outgoing<Request: Owned> {
     }
   }
   claim every serial, number in @numbers { @wait_on(number)?.call.serial == serial }
+  claim @numbers.size == @held.values().count(holder => holder is :waiting(_))
 
   claim @queue.is_valid()
   claim every call: Call {
@@ -126,6 +131,14 @@ pub fn Outgoing.wait_of(self, call: Call) -> Wait? {
 pub fn Outgoing.is_queued(self, call: Call) -> Bool { @queue.has(call) }
 
 pub fn Outgoing.queued_count(self) -> Size { @queue.size }
+
+pub fn Outgoing.counts(self) -> Counts {
+  claim result.queued == @queue.entries().size
+  claim result.numbered == @held.values().count(holder => holder is :waiting(_))
+  claim result.abandoned == @held.values().count(holder => holder is :abandoned)
+
+  Counts { queued: @queue.size, numbered: @numbers.size, abandoned: @held.size - @numbers.size }
+}
 
 pub spec fn Outgoing.queued(self, call: Call) -> Queued<Request>? { @queue.get(call) }
 

@@ -1,5 +1,5 @@
 // Calls wait in a queue while every number is held, if a limit has been set.
-import awaiting { Call, Endpoint, Number, NumberRange, Timeouts }
+import awaiting { Call, Counts, Endpoint, Number, NumberRange, Timeouts }
 import ./helpers { TestEndpoint, endpoint_with, events_of, fixed, messages_of, new_id, start }
 
 const usual = Timeouts { idle: 5s, total: 1m }
@@ -84,9 +84,11 @@ test "a canceled call gives up its place, and a confirmed cancel starts the next
   expect endpoint.is_queued(d) and endpoint.cancel(a)
   expect events_of(edit endpoint) == [:ended(a, :canceled)]
   expect messages_of(edit endpoint) == [:cancel(1)]
+  expect endpoint.counts() == Counts { queued: 2, numbered: 0, abandoned: 1 }
 
   endpoint.receive(:answer(1, 42), start + 1s)
   expect events_of(edit endpoint) == [:started(c, 1)]
+  expect endpoint.counts() == Counts { queued: 1, numbered: 1, abandoned: 0 }
   expect messages_of(edit endpoint) == [:request(1, "C")]
 }
 
@@ -104,8 +106,19 @@ test "a disconnect ends calls by deadline, and hands back only those that are qu
     :ended(c, :disconnected),
   ]
 
+  expect endpoint.counts() == Counts { queued: 0, numbered: 0, abandoned: 0 }
   expect messages_of(edit endpoint).is_empty() and not endpoint.can_call()
   expect ask(edit endpoint, "refused") fails :disconnected
+}
+
+test "a number that was held for an abandoned call isn't counted after a disconnect" {
+  var endpoint = endpoint_with(9)
+  calls = [1s, 1m, 1m].map(timeout => ask(edit endpoint, "work", fixed(timeout)))
+  endpoint.cancel(calls[1])
+  endpoint.advance(start + 1s)
+  expect endpoint.counts() == Counts { queued: 0, numbered: 1, abandoned: 2 }
+  endpoint.disconnect()
+  expect endpoint.counts() == Counts { queued: 0, numbered: 0, abandoned: 0 }
 }
 
 test "lowering the limit ends no call, and refuses new ones until the queue is under it" {
