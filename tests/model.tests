@@ -1,9 +1,8 @@
 // Compares an endpoint with a plain model, under a peer that may send anything.
-import awaiting { Call, Job, Number, Outcome, Refusal, Timeouts, Violation }
+import awaiting { Call, Counts, Job, Number, Outcome, Refusal, Timeouts, Violation }
 import random
 import ./helpers {
-  Problem, TestEndpoint, TestEvent, TestMessage, endpoint_with, events_of, messages_of, number_of,
-  start,
+  Problem, TestEndpoint, TestEvent, TestMessage, endpoint_with, events_of, messages_of, start,
 }
 
 const last_number: Number = 3
@@ -26,13 +25,16 @@ type Step =
   | peer_answers(Small)
   | peer_rejects(Small)
   | peer_stops(Small)
+  | set_limit(Small)
   | pass_second
+  | go_back_second
   | advance
 
 // The model forgets nothing, and searches all that it has seen.
 type Model {
   now: MonotonicTime = start,
   is_connected: Bool = true,
+  limit: Size = 0,
   calls: List<ModelCall> = [],
   jobs: List<ModelJob> = [],
   // The numbers that have been freed and not used again, oldest first.
@@ -43,7 +45,9 @@ type Model {
 
 type ModelCall {
   call: Call,
-  number: Number,
+  request: Text,
+  // This is none until the call starts.
+  number: Number? = none,
   timeouts: Timeouts,
   made: MonotonicTime,
   last_heard: MonotonicTime,
@@ -54,7 +58,20 @@ type ModelCall {
 type ModelJob { job: Job, is_canceled: Bool = false, is_finished: Bool = false }
 
 fn ModelCall.deadline(self) -> MonotonicTime {
-  min(@last_heard + @timeouts.idle, @made + @timeouts.total)
+  hard_deadline = @made + @timeouts.total
+  if @number is none { hard_deadline } else { min(@last_heard + @timeouts.idle, hard_deadline) }
+}
+
+fn ModelCall.is_queued(self) -> Bool { @number is none and not @has_ended }
+
+fn ModelCall.holds_number(self) -> Bool { @number is not none and not @has_last_reply }
+
+fn Model.counts(self) -> Counts {
+  Counts {
+    queued: @calls.count(made => made.is_queued()),
+    numbered: @calls.count(made => made.holds_number() and not made.has_ended),
+    abandoned: @calls.count(made => made.holds_number() and made.has_ended and @is_connected),
+  }
 }
 
 fn Model.find_call(self, number: Number) -> Int? {
@@ -74,6 +91,15 @@ fn Model.take_number(edit self) -> Number {
   @resting.remove(0)
 }
 
+fn Model.start(edit self, at: Int) -> Number {
+  number = @take_number()
+  edit made = @calls[at]
+  made.number = number
+  made.last_heard = max(@now, made.made)
+  @messages.push(:request(number, made.request))
+  number
+}
+
 // Returns the positions of the calls that haven't ended, by deadline.
 fn Model.waiting(self) -> List<Int> {
   List
@@ -83,13 +109,17 @@ fn Model.waiting(self) -> List<Int> {
 }
 
 fn Model.end(edit self, at: Int, take outcome: Outcome<Int, Problem>) {
+  if @calls[at].is_queued() {
+    @events.push(:handed_back(@calls[at].call, @calls[at].request))
+  }
+
   @calls[at].has_ended = true
   @events.push(:ended(@calls[at].call, outcome))
 }
 
 fn Model.abandon(edit self, at: Int, take outcome: Outcome<Int, Problem>) {
   @end(at, outcome)
-  @messages.push(:cancel(@calls[at].number))
+  if @calls[at].number is some(number) { @messages.push(:cancel(number)) }
 }
 
 fn Model.advance(edit self) {
@@ -113,6 +143,11 @@ fn Model.last_reply(edit self, number: Number, take outcome: Outcome<Int, Proble
   @calls[at].has_last_reply = true
   @resting.push(number)
   if not @calls[at].has_ended { @end(at, outcome) }
+  if @calls.find_where(made => made.is_queued()) is some(oldest) {
+    given = @start(oldest)
+    @events.push(:started(@calls[oldest].call, given))
+  }
+
   none
 }
 
@@ -135,7 +170,7 @@ fn Model.receive(edit self, message: TestMessage, new_job: Job?) -> Violation? {
     }
     :progress(number, progress) => {
       at = @find_call(number) else return :unexpected_reply(number)
-      @calls[at].last_heard = @now
+      @calls[at].last_heard = max(@now, @calls[at].last_heard)
       if not @calls[at].has_ended { @events.push(:progressed(@calls[at].call, progress)) }
     }
     :answer(number, answer) => return @last_reply(number, :answered(answer))
@@ -150,25 +185,30 @@ type Trial { endpoint: TestEndpoint, model: Model = Model {}, events: List<TestE
 
 fn Trial.call(edit self, timeouts: Timeouts) {
   now = @model.now
-  is_full = @model.calls.count(made => not made.has_last_reply) == last_number
-  expect @endpoint.can_call() == (@model.is_connected and not is_full)
+  is_full = @model.calls.count(made => made.holds_number()) == last_number
+  has_room = not is_full or @model.counts().queued < @model.limit
+  expect @endpoint.can_call() == (@model.is_connected and has_room)
   if not @model.is_connected {
     expect @endpoint.call("refused", timeouts, now) fails Refusal.disconnected
     return
   }
 
-  if is_full {
+  if not has_room {
     expect @endpoint.call("refused", timeouts, now) fails Refusal.no_free_number
     return
   }
 
-  call = @endpoint.call("work", timeouts, now)
-  number = number_of(@endpoint, call)
-  expect 1 <= number <= last_number and @model.find_call(number) is none
-  expect number == @model.take_number()
+  request = "work {@model.calls.size}"
+  call = @endpoint.call(request, timeouts, now)
   expect @model.calls.all(made => made.call != call)
-  @model.calls.push(ModelCall { call, number, timeouts, made: now, last_heard: now })
-  @model.messages.push(:request(number, "work"))
+  if not is_full {
+    expect @endpoint.number_of(call) is some(number)
+      and 1 <= number <= last_number
+      and @model.find_call(number) is none
+  }
+
+  @model.calls.push(ModelCall { call, request, timeouts, made: now, last_heard: now })
+  if not is_full { _ = @model.start(@model.calls.size - 1) }
 }
 
 fn Trial.cancel(edit self, back: Small) {
@@ -220,7 +260,12 @@ fn Trial.take_step(edit self, step: Step) {
     :peer_answers(number) => @receive(:answer(number, 8))
     :peer_rejects(number) => @receive(:failure(number, :unknown))
     :peer_stops(number) => @receive(:stopped(number))
+    :set_limit(limit) => {
+      @endpoint.set_queue_limit(limit)
+      @model.limit = limit
+    }
     :pass_second => @model.now += 1s
+    :go_back_second => @model.now -= 1s
     :advance => {
       @endpoint.advance(@model.now)
       @model.advance()
@@ -235,11 +280,13 @@ fn Trial.compare_output(edit self) {
 
 fn Trial.compare_state(self) {
   expect @endpoint.is_connected == @model.is_connected
+  expect @endpoint.counts() == @model.counts()
   expect @endpoint.next_deadline()
     == @model.waiting().first().map(at => @model.calls[at].deadline())
   for made in @model.calls {
     expect @endpoint.is_waiting(made.call) == not made.has_ended
-    expect @endpoint.number_of(made.call) == if made.has_ended { none } else { some(made.number) }
+    expect @endpoint.number_of(made.call) == if made.has_ended { none } else { made.number }
+    expect @endpoint.is_queued(made.call) == made.is_queued()
   }
 
   for taken in @model.jobs {
@@ -278,7 +325,7 @@ test "an endpoint agrees with the model, before and after a disconnect" (
 test "an endpoint agrees with the model while progress keeps coming" (seed: u64) {
   var rng = random.new(seed)
   run(List.filled_by(200, _ => {
-    small = Small.of(u8(rng.below(5))) else panic("it's below 5")
+    small = random_small(edit rng)
     match rng.below(12) {
       0..=1 => Step.call(small, 3)
       2..=7 => Step.peer_reports(small)
@@ -286,4 +333,31 @@ test "an endpoint agrees with the model while progress keeps coming" (seed: u64)
       else => Step.pass_second
     }
   }))
+}
+
+// They seldom hold every number either.
+test "an endpoint agrees with the model while calls are queued" (seed: u64) {
+  var rng = random.new(seed)
+  run(
+    [Step.set_limit(4)] + List.filled_by(150, _ => {
+      small = random_small(edit rng)
+      match rng.below(24) {
+        0..=7 => Step.call(small, random_small(edit rng))
+        8..=9 => Step.cancel(small)
+        10..=11 => Step.peer_reports(small)
+        12..=13 => Step.peer_answers(small)
+        14 => Step.peer_rejects(small)
+        15 => Step.peer_stops(small)
+        16 => Step.set_limit(small)
+        17 => Step.advance
+        18 => Step.go_back_second
+        19 => Step.peer_requests(small)
+        else => Step.pass_second
+      }
+    })
+  )
+}
+
+fn random_small(edit rng: random.Rng) -> Small {
+  Small.of(u8(rng.below(5))) else panic("it's below 5")
 }

@@ -8,7 +8,14 @@ const numbers = NumberRange { first: 1, last: 2 }
 const timeouts = Timeouts { idle: 2s, total: 5s }
 
 // Each payload is the position of the call among those that its side has made.
-type Made { call: Call, at: MonotonicTime, endings: Int = 0, was_abandoned: Bool = false }
+type Made {
+  call: Call,
+  at: MonotonicTime,
+  endings: Int = 0,
+  was_abandoned: Bool = false,
+  was_handed_back: Bool = false,
+}
+
 type Work { job: Job, request: Int, is_finished: Bool = false }
 
 type Side {
@@ -26,6 +33,7 @@ type Pick = u8 where it <= 2
 
 type Action =
   | call
+  | set_limit(Pick)
   | cancel(Pick)
   | report(Pick)
   | answer(Pick)
@@ -55,9 +63,11 @@ fn Side.act(edit self, edit peer: Side, action: Action, now: MonotonicTime) {
   match action {
     :call => if @endpoint.can_call() {
       call = @endpoint.call(@made.size, timeouts, now)
-      expect @endpoint.number_of(call) is some(number) and not peer.may_reply_to(number)
+      expect @endpoint.is_queued(call)
+        or (@endpoint.number_of(call) is some(number) and not peer.may_reply_to(number))
       @made.push(Made { call, at: now })
     }
+    :set_limit(limit) => @endpoint.set_queue_limit(limit)
     :cancel(pick) => if edit @made.get(@made.size - 1 - pick) is some(made) {
       if @endpoint.cancel(made.call) { made.was_abandoned = true }
     }
@@ -81,12 +91,23 @@ fn Side.act(edit self, edit peer: Side, action: Action, now: MonotonicTime) {
 fn Side.handle_events(edit self, peer: Side, now: MonotonicTime) {
   while @endpoint.next_event() is some(event) {
     match event {
-      :requested(job, request) => @work.push(Work { job, request })
+      :requested(job, request) => {
+        // Requests arrive once, in the order that their calls were made.
+        expect @work.all(work => work.request < request) and not peer.made[request].was_handed_back
+        @work.push(Work { job, request })
+      }
       :unwanted(job) => {
         work = @work.first_where(work => work.job == job) else panic("it was never requested")
         expect peer.made[work.request].was_abandoned or not @endpoint.is_connected
       }
-      :started(_, _) | :handed_back(_, _) => panic("neither end has a queue")
+      :started(call, number) =>
+        expect @endpoint.number_of(call) == number and not peer.may_reply_to(number)
+      :handed_back(call, request) => {
+        edit made = @made[request]
+        expect made.call == call and made.endings == 0 and not made.was_handed_back
+        expect peer.work.all(work => work.request != request)
+        made.was_handed_back = true
+      }
       :progressed(call, request) => {
         made = @made[request]
         expect made.call == call and made.endings == 0 and now < made.at + timeouts.total
@@ -142,7 +163,15 @@ fn Side.catch_up(edit self, edit peer: Side, now: MonotonicTime) {
 }
 
 fn Side.expect_every_number_free(edit self, now: MonotonicTime) {
+  @endpoint.set_queue_limit(0)
   for _ in numbers.first..=numbers.last { _ = @endpoint.call(0, timeouts, now) }
+}
+
+// Each request has either reached the peer or been handed back.
+fn Side.expect_each_request_placed(self, peer: Side) {
+  for request, made in @made {
+    expect peer.work.count(work => work.request == request) + Int(made.was_handed_back) == 1
+  }
 }
 
 fn run(steps: [Step], ending: Ending) {
@@ -151,11 +180,14 @@ fn run(steps: [Step], ending: Ending) {
 
   match ending {
     :settle => {
-      for _ in 0..2 {
+      // It takes a second round to get the replies back, and another for calls that were queued.
+      for _ in 0..3 {
         pair.left.catch_up(edit pair.right, pair.now)
         pair.right.catch_up(edit pair.left, pair.now)
       }
 
+      pair.left.expect_each_request_placed(pair.right)
+      pair.right.expect_each_request_placed(pair.left)
       pair.left.expect_every_number_free(pair.now)
       pair.right.expect_every_number_free(pair.now)
     }
@@ -216,7 +248,7 @@ test "the same holds if one end disconnects from a busy connection" (seed: u64) 
 fn random_step(edit rng: random.Rng) -> Step {
   if rng.below(12) == 0 { return :pass_second }
   pick = Pick.of(u8(rng.below(3))) else panic("it's below 3")
-  action: Action = match rng.below(16) {
+  action: Action = match rng.below(17) {
     0..=2 => :call
     3 => :cancel(pick)
     4..=6 => :report(pick)
@@ -224,6 +256,7 @@ fn random_step(edit rng: random.Rng) -> Step {
     8 => :reject(pick)
     9 => :stop(pick)
     10 => :advance
+    11 => :set_limit(pick)
     else => :receive
   }
 
