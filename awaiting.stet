@@ -118,6 +118,7 @@ pub unique type Endpoint<Request: Owned, Answer: Owned, Progress: Owned, Failure
   claim if @outgoing.queued_count() > 0 { @outgoing.is_full() }
 
   // Its calls and its jobs all have its id.
+  claim @outgoing.endpoint == @id
   claim every call in @made { call.endpoint == @id }
   claim every number: Number {
     if @job_on(number) is some(job) { job.endpoint == @id }
@@ -226,7 +227,7 @@ pub fn Endpoint.new(range: NumberRange, id: Uuid) -> Endpoint<Request, Answer, P
     id,
     is_connected: true,
     queue_limit: 0,
-    outgoing: Outgoing(range),
+    outgoing: Outgoing(range, id),
     incoming: Incoming(),
     outbox: Deque(),
     events: Deque(),
@@ -426,12 +427,12 @@ pub fn Endpoint.call(
 
   if not @is_connected { fail :disconnected }
   if not @can_call() { fail :no_free_number }
-  call = if @outgoing.start(@id, timeouts, now) is some((started, number)) {
+  call = if @outgoing.start(timeouts, now) is some((started, number)) {
     @outbox.push_back(:request(number, request))
     @sent = proof_only(@sent + [(started, number)])
     started
   } else {
-    @outgoing.enqueue(@id, Queued { request, timeouts, made: now })
+    @outgoing.enqueue(Queued { request, timeouts, made: now })
   }
 
   @made = proof_only(@made + [call])

@@ -59,19 +59,21 @@ pub type Leftover<Request: Owned> = number(Number) | request(Request)
 // calls that were canceled or timed out.
 pub data Counts { queued: Size, numbered: Size, abandoned: Size }
 
+// The maps name a call by its serial, since that's faster to hash, compare and move than a Call.
 pub type Outgoing<Request: Owned> {
+  pub readonly endpoint: Uuid,
   pool: Pool,
   held: Map<Number, Holder>,
-  // The number of each call that's waiting on one, by its serial, which hashes faster than a Call.
   numbers: Map<Size, Number>,
-  queue: SortedMap<Call, Queued<Request>>,
-  by_deadline: SortedMap<(MonotonicTime, Call), ()>,
+  queue: SortedMap<Size, Queued<Request>>,
+  by_deadline: SortedMap<(MonotonicTime, Size), ()>,
   pub readonly next_serial: Size,
 }
   claim every number: Number { @held.has(number) == @pool.is_taken(number) }
   claim every number, holder in @held {
     if holder is :waiting(wait) {
       @numbers.get(wait.call.serial) == number
+        and wait.call.endpoint == @endpoint
         and wait.call.serial < @next_serial
         and wait.deadline <= wait.hard_deadline
     }
@@ -80,23 +82,26 @@ pub type Outgoing<Request: Owned> {
   claim @numbers.size == @held.values().count(holder => holder is :waiting(_))
 
   claim @queue.is_valid()
-  claim every call: Call {
-    if @is_queued(call) { call.serial < @next_serial and not @numbers.has(call.serial) }
+  claim every serial: Size {
+    if @queue.has(serial) { serial < @next_serial and not @numbers.has(serial) }
   }
 
   // The index has each waiting call, queued or not, under its deadline, and nothing else.
   claim @by_deadline.is_valid()
   claim every call: Call {
-    if @wait_of(call) is some(wait) { @by_deadline.has((wait.deadline, call)) }
+    if @wait_of(call) is some(wait) { @by_deadline.has((wait.deadline, call.serial)) }
   }
-  claim every entry in @by_deadline.entries() { @wait_of(entry.key.1)?.deadline == entry.key.0 }
+  claim every entry in @by_deadline.entries() {
+    @wait_of(@call_with(entry.key.1))?.deadline == entry.key.0
+  }
 
-pub fn Outgoing.new(range: NumberRange) -> Outgoing<Request> {
-  claim result.range() == range and result.next_serial == 0
+pub fn Outgoing.new(range: NumberRange, endpoint: Uuid) -> Outgoing<Request> {
+  claim result.range() == range and result.endpoint == endpoint and result.next_serial == 0
   claim every number: Number { not result.holds(number) }
   claim every call: Call { not result.is_waiting(call) }
 
   Outgoing {
+    endpoint,
     pool: Pool(range),
     held: Map(),
     numbers: Map(),
@@ -104,6 +109,13 @@ pub fn Outgoing.new(range: NumberRange) -> Outgoing<Request> {
     by_deadline: SortedMap.new(),
     next_serial: 0,
   }
+}
+
+fn Outgoing.call_with(self, serial: Size) -> Call { Call { serial, endpoint: @endpoint } }
+
+// Returns none if the call is another endpoint's.
+fn Outgoing.serial_of(self, call: Call) -> Size? {
+  if call.endpoint == @endpoint { call.serial } else { none }
 }
 
 pub fn Outgoing.range(self) -> NumberRange { @pool.range }
@@ -119,16 +131,16 @@ pub fn Outgoing.wait_on(self, number: Number) -> Wait? {
   if @held.get(number) is some(:waiting(wait)) { wait } else { none }
 }
 
-pub fn Outgoing.number_of(self, call: Call) -> Number? {
-  number = try @numbers.get(call.serial)
-  if @wait_on(number)?.call == call { number } else { none }
-}
+pub fn Outgoing.number_of(self, call: Call) -> Number? { @numbers.get(try @serial_of(call)) }
 
 pub fn Outgoing.wait_of(self, call: Call) -> Wait? {
-  if @number_of(call) is some(number) { @wait_on(number) } else { @queue.get(call)?.wait(call) }
+  if @number_of(call) is some(number) { return @wait_on(number) }
+  @queue.get(try @serial_of(call))?.wait(call)
 }
 
-pub fn Outgoing.is_queued(self, call: Call) -> Bool { @queue.has(call) }
+pub fn Outgoing.is_queued(self, call: Call) -> Bool {
+  @serial_of(call) is some(serial) and @queue.has(serial)
+}
 
 pub fn Outgoing.queued_count(self) -> Size { @queue.size }
 
@@ -140,7 +152,9 @@ pub fn Outgoing.counts(self) -> Counts {
   Counts { queued: @queue.size, numbered: @numbers.size, abandoned: @held.size - @numbers.size }
 }
 
-pub spec fn Outgoing.queued(self, call: Call) -> Queued<Request>? { @queue.get(call) }
+pub spec fn Outgoing.queued(self, call: Call) -> Queued<Request>? {
+  @queue.get(try @serial_of(call))
+}
 
 // What's kept of a queued call, unless it's overdue by now.
 pub spec fn Outgoing.queued_at(self, call: Call, now: MonotonicTime) -> Queued<Request>? {
@@ -155,10 +169,12 @@ pub spec fn Outgoing.queued_at(self, call: Call, now: MonotonicTime) -> Queued<R
 pub spec fn Outgoing.next_in_line(self, now: MonotonicTime) -> Call? {
   claim if result is some(call) { @queued_at(call, now) is not none }
   claim every call: Call {
-    if @queued_at(call, now) is not none { result is some(first) and first <= call }
+    if @queued_at(call, now) is not none { result is some(first) and first.serial <= call.serial }
   }
 
-  @queue.entries().first_where(entry => @queued_at(entry.key, now) is not none)?.key
+  entry =
+    try @queue.entries().first_where(entry => now < entry.value.made + entry.value.timeouts.total)
+  @call_with(entry.key)
 }
 
 pub fn Outgoing.is_waiting(self, call: Call) -> Bool {
@@ -175,27 +191,29 @@ pub spec fn Outgoing.due(self, now: MonotonicTime) -> [Call] {
 
   claim every j in 0..result.size {
     every i in 0..j {
-      (@deadline_of(result[i]), result[i]) < (@deadline_of(result[j]), result[j])
+      (@deadline_of(result[i]), result[i].serial) < (@deadline_of(result[j]), result[j].serial)
     }
   }
 
   entries = @by_deadline.entries().filter(entry => entry.key.0 <= now)
-  calls = entries.map(entry => entry.key.1)
+  calls = entries.map(entry => @call_with(entry.key.1))
   prove every entry in entries {
-    @is_waiting(entry.key.1) and @deadline_of(entry.key.1) == entry.key.0 and entry.key.0 <= now
+    @is_waiting(@call_with(entry.key.1))
+      and @deadline_of(@call_with(entry.key.1)) == entry.key.0
+      and entry.key.0 <= now
   }
 
   prove every entry in @by_deadline.entries() {
-    if entry.key.0 <= now { calls.has(entry.key.1) }
+    if entry.key.0 <= now { calls.has(@call_with(entry.key.1)) }
   }
 
   prove every call: Call {
-    if @is_waiting(call) { @by_deadline.has((@deadline_of(call), call)) }
+    if @is_waiting(call) { @by_deadline.has((@deadline_of(call), call.serial)) }
   }
 
   prove every call: Call {
     if @is_waiting(call) {
-      any entry in @by_deadline.entries() { entry.key == (@deadline_of(call), call) }
+      any entry in @by_deadline.entries() { entry.key == (@deadline_of(call), call.serial) }
     }
   }
 
@@ -244,22 +262,18 @@ pub fn Outgoing.earliest(self) -> (MonotonicTime, Call)? {
     if @wait_of(call) is some(wait) { result is some((deadline, _)) and deadline <= wait.deadline }
   }
 
-  (try @by_deadline.first()).key
+  (deadline, serial) = (try @by_deadline.first()).key
+  (deadline, @call_with(serial))
 }
 
 // Numbers a new call, or returns none if every number is held.
-pub fn Outgoing.start(
-  edit self,
-  endpoint: Uuid,
-  timeouts: Timeouts,
-  now: MonotonicTime,
-) -> (Call, Number)? {
+pub fn Outgoing.start(edit self, timeouts: Timeouts, now: MonotonicTime) -> (Call, Number)? {
   claim (result is none) == (old self).is_full()
   claim match result {
     none => identical(self, old self)
     some((call, number)) => call.serial == old @next_serial
       and @next_serial == call.serial + 1
-      and call.endpoint == endpoint
+      and call.endpoint == @endpoint
       and @range().has(number)
       and not (old self).holds(number)
       and @wait_on(number) == Wait(call, timeouts, now)
@@ -269,24 +283,24 @@ pub fn Outgoing.start(
   claim identical(@queue, old @queue)
 
   number = try @pool.acquire()
-  call = Call { serial: @next_serial, endpoint }
+  call = @call_with(@next_serial)
   count_up(edit @next_serial)
   wait = Wait(call, timeouts, now)
   @held[number] = :waiting(wait)
   @numbers[call.serial] = number
-  _ = @by_deadline.put((wait.deadline, call), ())
+  _ = @by_deadline.put((wait.deadline, call.serial), ())
   (call, number)
 }
 
 // Puts a new call at the back of the queue.
-pub fn Outgoing.enqueue(edit self, endpoint: Uuid, take queued: Queued<Request>) -> Call {
-  claim result == Call { serial: old @next_serial, endpoint } and @next_serial == result.serial + 1
+pub fn Outgoing.enqueue(edit self, take queued: Queued<Request>) -> Call {
+  claim result == @call_with(old @next_serial) and @next_serial == result.serial + 1
   claim identical(@queued(result), some(old queued)) and @differs_only_in_queue(result, old self)
 
-  call = Call { serial: @next_serial, endpoint }
+  call = @call_with(@next_serial)
   count_up(edit @next_serial)
-  _ = @by_deadline.put((queued.wait(call).deadline, call), ())
-  _ = @queue.put(call, queued)
+  _ = @by_deadline.put((queued.wait(call).deadline, call.serial), ())
+  _ = @queue.put(call.serial, queued)
   call
 }
 
@@ -295,13 +309,13 @@ pub fn Outgoing.start_queued(edit self, now: MonotonicTime) -> (Call, Number, Re
   proved require not @is_full()
 
   entry = try @queue.pop_first()
-  call = entry.key
+  call = @call_with(entry.key)
   number = @pool.acquire() else panic("a number is free")
   wait = entry.value.started(call, now)
   @held[number] = :waiting(wait)
   @numbers[call.serial] = number
-  _ = @by_deadline.remove((wait.hard_deadline, call))
-  _ = @by_deadline.put((wait.deadline, call), ())
+  _ = @by_deadline.remove((wait.hard_deadline, call.serial))
+  _ = @by_deadline.put((wait.deadline, call.serial), ())
   (call, number, take entry.value.request)
 }
 
@@ -317,8 +331,8 @@ pub fn Outgoing.extend(edit self, number: Number, now: MonotonicTime) -> Call? {
   wait = try @wait_on(number)
   extended = wait.extended(now)
   @held[number] = :waiting(extended)
-  _ = @by_deadline.remove((wait.deadline, wait.call))
-  _ = @by_deadline.put((extended.deadline, wait.call), ())
+  _ = @by_deadline.remove((wait.deadline, wait.call.serial))
+  _ = @by_deadline.put((extended.deadline, wait.call.serial), ())
   wait.call
 }
 
@@ -344,8 +358,8 @@ pub fn Outgoing.abandon(edit self, call: Call) -> Leftover<Request>? {
   }
 
   wait = try @wait_of(call)
-  _ = @by_deadline.remove((wait.deadline, call))
-  if @queue.remove(call) is some(queued) { return :request(take queued.request) }
+  _ = @by_deadline.remove((wait.deadline, call.serial))
+  if @queue.remove(call.serial) is some(queued) { return :request(take queued.request) }
   number = @numbers.swap_remove(call.serial) else panic("a call that isn't queued has a number")
   @held[number] = :abandoned
   :number(number)
@@ -363,7 +377,7 @@ pub fn Outgoing.finish(edit self, number: Number) -> Call? {
   @pool.release(number)
   some(:waiting(wait)) = @held.swap_remove(number) else return none
   @numbers.swap_remove(wait.call.serial)
-  _ = @by_deadline.remove((wait.deadline, wait.call))
+  _ = @by_deadline.remove((wait.deadline, wait.call.serial))
   wait.call
 }
 
