@@ -95,10 +95,11 @@ pub unique type Endpoint<Request: Owned, Answer: Owned, Progress: Owned, Failure
   outbox: Deque<Message<Request, Answer, Progress, Failure>>,
   events: Deque<Event<Request, Answer, Progress, Failure>>,
   // These are only for the claims: what `call` has returned, the call and the number of each
-  // request that has been sent, whose endings `next_event` has returned, and the number of each
-  // last reply that `receive` has accepted.
+  // request that has been sent, whose requests and endings `next_event` has returned, and the
+  // number of each last reply that `receive` has accepted.
   made: ProofOnly<List<Call>>,
   sent: ProofOnly<List<(Call, Number)>>,
+  returned: ProofOnly<List<Call>>,
   reported: ProofOnly<List<Call>>,
   freed: ProofOnly<List<Number>>,
 }
@@ -115,7 +116,22 @@ pub unique type Endpoint<Request: Owned, Answer: Owned, Progress: Owned, Failure
   }
 
   // No call is queued while a number is free.
-  claim if @outgoing.queued_count() > 0 { @outgoing.is_full() }
+  claim if @outgoing.queued_count() > 0 { not @has_free_number() }
+
+  // A call's request is still queued, or has been sent once, or has been handed back once.
+  claim every call: Call {
+    Int(@is_queued(call)) + @sendings(call) + @hand_backs(call) == Int(@was_made(call))
+  }
+
+  // Requests are sent in the order that their calls were made, and none overtakes a queued call.
+  claim every j in 0..@sent.size {
+    every i in 0..j { @sent[i].0.serial < @sent[j].0.serial }
+  }
+  claim every sent in @sent {
+    sent.0.serial < @outgoing.next_serial and every call: Call {
+      if @is_queued(call) { sent.0.serial < call.serial }
+    }
+  }
 
   // Its calls and its jobs all have its id.
   claim @outgoing.endpoint == @id
@@ -156,13 +172,21 @@ pub unique type Endpoint<Request: Owned, Answer: Owned, Progress: Owned, Failure
 
   // A waiting call's hard deadline never moves. Its deadline never comes closer, except when it
   // leaves the queue, and so starts its idle timeout.
+  claim every pub method { @keeps_deadlines_of(old self) }
+
+  // A call keeps its number for as long as it waits, and keeps its request for as long as it's
+  // queued.
   claim every pub method {
     every call: Call {
-      if (old self).wait_of(call) is some(before) and @wait_of(call) is some(after) {
-        has_started = (old self).is_queued(call) and not @is_queued(call)
-        (has_started or before.deadline <= after.deadline)
-          and after.deadline <= after.hard_deadline
-          and after.hard_deadline == before.hard_deadline
+      if (old self).number_of(call) is some(number) and @is_waiting(call) {
+        @number_of(call) == number
+      }
+    }
+  }
+  claim every pub method {
+    every call: Call {
+      if (old self).is_waiting(call) and @is_queued(call) {
+        identical(@outgoing.queued(call), (old @outgoing).queued(call))
       }
     }
   }
@@ -175,6 +199,7 @@ pub unique type Endpoint<Request: Owned, Answer: Owned, Progress: Owned, Failure
   }
 
   claim every pub method except [receive] { @freed == old @freed }
+  claim every pub method except [call, receive] { @sent == old @sent }
   claim every pub method except [call, receive] { @resting() == (old self).resting() }
 
   // Only the listed methods can change the limit, the connection, the jobs, the calls or the
@@ -233,6 +258,7 @@ pub fn Endpoint.new(range: NumberRange, id: Uuid) -> Endpoint<Request, Answer, P
     events: Deque(),
     made: proof_only([]),
     sent: proof_only([]),
+    returned: proof_only([]),
     reported: proof_only([]),
     freed: proof_only([]),
   }
@@ -273,7 +299,11 @@ pub fn Endpoint.next_event(edit self) -> Event<Request, Answer, Progress, Failur
   claim @reported
     == if result is some(:ended(call, _)) { old @reported + [call] } else { old @reported }
 
+  claim @returned
+    == if result is some(:handed_back(call, _)) { old @returned + [call] } else { old @returned }
+
   event = try @events.pop_front()
+  if event is :handed_back(call, _) { @returned = proof_only(@returned + [call]) }
   if event is :ended(call, _) { @reported = proof_only(@reported + [call]) }
   event
 }
@@ -322,7 +352,13 @@ pub fn Endpoint.advance(edit self, now: MonotonicTime) {
     invariant identical(@events_at(now), (old self).events_at(now))
     invariant identical(@outbox_at(now), (old self).outbox_at(now))
 
+    spec before = @outgoing
     _ = @abandon(call, :timed_out)
+    prove identical(
+      before.leftovers(now),
+      [(call, before.leftover_of(call))] + @outgoing.leftovers(now),
+    )
+    prove identical(before.leftovers(now)[1..], @outgoing.leftovers(now))
   }
 }
 
@@ -368,8 +404,7 @@ pub fn Endpoint.counts(self) -> Counts {
       Counts { queued: 0, numbered: 0, abandoned: 0 }
     }
 
-  counts = @outgoing.counts()
-  if @is_connected { counts } else { Counts { ..counts, abandoned: 0 } }
+  if @is_connected { @outgoing.counts() } else { Counts { queued: 0, numbered: 0, abandoned: 0 } }
 }
 
 // Makes a call, whose outcome will come as one `:ended` event. If every number is held, it's
@@ -565,7 +600,14 @@ pub fn Endpoint.disconnect(edit self) {
     decreases @outgoing.waiting_count()
     invariant identical(@events_if_cut_off(), (old self).events_if_cut_off())
 
+    spec before = @outgoing
+    spec end = MonotonicTime.distant_future()
     _ = @abandon(call, :disconnected)
+    prove identical(
+      before.leftovers(end),
+      [(call, before.leftover_of(call))] + @outgoing.leftovers(end),
+    )
+    prove identical(before.leftovers(end)[1..], @outgoing.leftovers(end))
   }
 
   for job in @incoming.finish_all() { @events.push_back(:unwanted(job)) }
@@ -688,6 +730,18 @@ pub fn Endpoint.receive(
 
   if not @is_connected { return }
   @advance(now)
+  prove every call: Call {
+    identical(@outgoing.queued_at(call, now), (old @outgoing).queued_at(call, now))
+  }
+
+  prove every number: Number { @holds(number) == (old self).holds(number) }
+  prove identical(@incoming, old @incoming) and @range() == (old self).range() and @is_connected
+  prove every number: Number { @call_on(number) == (old self).wait_at(number, now)?.call }
+  prove every call: Call {
+    not @is_waiting(call) or @outgoing.agrees_on(call, old @outgoing)
+  }
+
+  prove @outgoing.next_in_line(now) == (old @outgoing).next_in_line(now)
   match take message {
     :request(number, request) => @receive_request(number, request)
     :cancel(number) => @receive_cancel(number)
@@ -701,6 +755,12 @@ pub fn Endpoint.receive(
 fn Endpoint.receive_request(edit self, number: Number, take request: Request) fails Violation {
   proved require @is_connected
 
+  claim every job: Job {
+    is_new = succeeds and job == (old @incoming).next_job(@id, number)
+    @incoming.is_open(job) == (is_new or (old @incoming).is_open(job))
+      and @is_wanted(job) == (is_new or (old self).is_wanted(job))
+  }
+
   // The range is what limits the number of jobs that a peer can make this end keep.
   if not @outgoing.range().has(number) { fail :out_of_range(number) }
   job = @incoming.start(@id, number) else fail :number_in_use(number)
@@ -710,11 +770,26 @@ fn Endpoint.receive_request(edit self, number: Number, take request: Request) fa
 // A cancel that finds no job has crossed the job's last reply, which will serve as its
 // confirmation. To confirm it again would end the peer's next call with that number.
 fn Endpoint.receive_cancel(edit self, number: Number) {
+  claim every job: Job {
+    @incoming.is_open(job) == (old @incoming).is_open(job)
+      and @is_wanted(job) == ((old self).is_wanted(job) and job.number != number)
+  }
+
   if @incoming.cancel(number) is some(job) { @events.push_back(:unwanted(job)) }
 }
 
 fn Endpoint.receive_progress(edit self, number: Number, take progress: Progress, now: MonotonicTime)
     fails Violation {
+  claim @keeps_deadlines_of(old self)
+  claim every other: Number {
+    @outgoing.wait_on(other)
+      == if other == number {
+        (old @outgoing).wait_on(other)?.extended(now)
+      } else {
+        (old @outgoing).wait_on(other)
+      }
+  }
+
   if not @outgoing.holds(number) { fail :unexpected_reply(number) }
   if @outgoing.extend(number, now) is some(call) { @events.push_back(:progressed(call, progress)) }
 }
@@ -725,7 +800,69 @@ fn Endpoint.receive_last_reply(
   take outcome: Outcome<Answer, Failure>,
   now: MonotonicTime,
 ) fails Violation {
+  proved require every call: Call {
+    @outgoing.is_queued(call) == (@outgoing.queued_at(call, now) is not none)
+  }
+
+  // These spare the proof of `receive` from looking inside.
+  spec started = (old @outgoing).next_in_line(now)
+  spec events = (old @events).items()
+    + if (old self).call_on(number) is some(call) {
+      [Event<Request, Answer, Progress, Failure>.ended(call, old outcome)]
+    } else {
+      []
+    }
+
+  claim if (old self).holds(number) {
+    succeeds
+  } else {
+    (fails :unexpected_reply(bad)) and bad == number and identical(self, old self)
+  }
+
+  claim if succeeds {
+    @outgoing.differs_only_at(number, old @outgoing) and @freed == old @freed + [number]
+  }
+
+  claim if succeeds {
+    @call_on(number) == started and @holds(number) == (started is not none)
+  }
+
+  claim if succeeds and started is some(call) {
+    (old @outgoing).queued(call) is some(queued)
+      and identical(@outbox.items(), (old @outbox).items() + [:request(number, queued.request)])
+      and identical(@events.items(), events + [:started(call, number)])
+      and @sent == old @sent + [(call, number)]
+      and @outgoing.wait_on(number) == queued.started(call, now)
+      and @resting() == (old self).resting()
+  }
+
+  claim if succeeds and started is none {
+    identical(@outbox.items(), (old @outbox).items())
+      and identical(@events.items(), events)
+      and @sent == old @sent
+      and @resting() == (old self).resting() + [number]
+  }
+
+  claim every call: Call {
+    identical(
+      @outgoing.queued(call),
+      if succeeds and started == call { none } else { (old @outgoing).queued(call) },
+    )
+  }
+
+  claim if succeeds and started is some(call) { @number_of(call) == number }
+  claim every call: Call {
+    started == call
+      or (succeeds and (old self).call_on(number) == call and not @is_waiting(call))
+      or @outgoing.agrees_on(call, old @outgoing)
+  }
+
+  claim @keeps_deadlines_of(old self) and identical(@incoming, old @incoming)
+  claim every call: Call { @endings(call) >= (old self).endings(call) }
+  claim @outgoing.next_serial == (old @outgoing).next_serial
+
   if not @outgoing.holds(number) { fail :unexpected_reply(number) }
+  prove if @outgoing.queued_count() > 0 { @resting().size == 0 }
   if @outgoing.finish(number) is some(call) { @events.push_back(:ended(call, outcome)) }
   @freed = proof_only(@freed + [number])
 
@@ -734,6 +871,9 @@ fn Endpoint.receive_last_reply(
   @events.push_back(:started(call, given))
   @outbox.push_back(:request(given, request))
   @sent = proof_only(@sent + [(call, given)])
+  prove given == number
+  prove every other: Number { not @outgoing.resting().has(other) }
+  prove @outgoing.resting().size == 0
 }
 
 // The claims above are written in these terms, which are never compiled.
@@ -744,6 +884,15 @@ pub spec fn Endpoint.was_made(self, call: Call) -> Bool { @made.has(call) }
 pub spec fn Endpoint.endings(self, call: Call) -> Int {
   @reported.count_of(call) + @events.count(event => event is :ended(ended, _) and ended == call)
 }
+
+// Counts its `:handed_back` events in the same way.
+spec fn Endpoint.hand_backs(self, call: Call) -> Int {
+  @returned.count_of(call)
+    + @events.count(event => event is :handed_back(owner, _) and owner == call)
+}
+
+// Counts the requests that have been sent for a call.
+spec fn Endpoint.sendings(self, call: Call) -> Int { @sent.count(sent => sent.0 == call) }
 
 // Whether a number belongs to a call, waiting or abandoned, whose last reply has yet to arrive.
 pub spec fn Endpoint.holds(self, number: Number) -> Bool { @outgoing.holds(number) }
@@ -784,6 +933,20 @@ spec fn Endpoint.is_lowest_unused(self, number: Number) -> Bool {
 }
 
 spec fn Endpoint.wait_of(self, call: Call) -> Wait? { @outgoing.wait_of(call) }
+
+spec fn Endpoint.keeps_deadlines_of(
+  self,
+  earlier: Endpoint<Request, Answer, Progress, Failure>,
+) -> Bool {
+  every call: Call {
+    if earlier.wait_of(call) is some(before) and @wait_of(call) is some(after) {
+      has_started = earlier.is_queued(call) and not @is_queued(call)
+      (has_started or before.deadline <= after.deadline)
+        and after.deadline <= after.hard_deadline
+        and after.hard_deadline == before.hard_deadline
+    }
+  }
+}
 
 // The wait on a number, unless it's overdue by now.
 spec fn Endpoint.wait_at(self, number: Number, now: MonotonicTime) -> Wait? {
@@ -835,9 +998,21 @@ internal spec fn Endpoint.cancels_due(
 ) -> [Message<Request, Answer, Progress, Failure>] {
   claim every message in result { message is :cancel(number) and @wait_at(number, now) is none }
 
-  @outgoing.due(now)
-    .filter_map(call => @number_of(call))
-    .map(number => Message<Request, Answer, Progress, Failure>.cancel(number))
+  cancels_of<Request, Answer, Progress, Failure>(@outgoing.leftovers(now))
+}
+
+// What the peer is told as these calls end.
+spec fn cancels_of<Request: Owned, Answer: Owned, Progress: Owned, Failure: Owned>(
+  leftovers: [(Call, Leftover<Request>?)],
+) -> [Message<Request, Answer, Progress, Failure>] {
+  claim every message in result {
+    message is :cancel(number)
+      and any ending in leftovers { ending.1 is some(:number(left)) and left == number }
+  }
+
+  (_, leftover) = leftovers.first() else return []
+  rest = cancels_of<Request, Answer, Progress, Failure>(leftovers[1..])
+  if leftover is some(:number(number)) { [:cancel(number)] + rest } else { rest }
 }
 
 // What the user is told about a message from the peer. A violation, a reply to a call that has

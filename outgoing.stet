@@ -167,6 +167,8 @@ pub spec fn Outgoing.queued_at(self, call: Call, now: MonotonicTime) -> Queued<R
 
 // The oldest queued call that isn't overdue by now.
 pub spec fn Outgoing.next_in_line(self, now: MonotonicTime) -> Call? {
+  opaque
+
   claim if result is some(call) { @queued_at(call, now) is not none }
   claim every call: Call {
     if @queued_at(call, now) is not none { result is some(first) and first.serial <= call.serial }
@@ -282,8 +284,8 @@ pub fn Outgoing.start(edit self, timeouts: Timeouts, now: MonotonicTime) -> (Cal
 
   claim identical(@queue, old @queue)
 
-  number = try @pool.acquire()
   call = @call_with(@next_serial)
+  number = try @pool.acquire()
   count_up(edit @next_serial)
   wait = Wait(call, timeouts, now)
   @held[number] = :waiting(wait)
@@ -308,15 +310,41 @@ pub fn Outgoing.enqueue(edit self, take queued: Queued<Request>) -> Call {
 pub fn Outgoing.start_queued(edit self, now: MonotonicTime) -> (Call, Number, Request)? {
   proved require not @is_full()
 
-  entry = try @queue.pop_first()
-  call = @call_with(entry.key)
+  claim (result is none) == ((old self).queued_count() == 0)
+  claim match result {
+    none => identical(self, old self)
+    some((call, number, request)) => (old self).queued(call) is some(queued)
+      and identical(request, queued.request)
+      and not (old self).holds(number)
+      and @range().has(number)
+      and @wait_on(number) == queued.started(call, now)
+      and @differs_only_at(number, old self)
+      and not @is_queued(call)
+      and every other: Call {
+        other == call
+          or (identical(@queued(other), (old self).queued(other))
+            and (not @is_queued(other) or call.serial < other.serial))
+      }
+  }
+
+  claim every other: Call { result?.0 == other or @agrees_on(other, old self) }
+  claim if result is some((call, number, _)) { @number_of(call) == number }
+  claim if result is some((_, number, _)) and (old self).was_used(number) {
+    (old self).resting() == [number] + @resting()
+      and every other: Number { @was_used(other) == (old self).was_used(other) }
+  }
+
+  claim @next_serial == old @next_serial
+
+  call = @call_with((try @queue.first()).key)
+  queued = @queue.remove(call.serial) else panic("it's the first")
   number = @pool.acquire() else panic("a number is free")
-  wait = entry.value.started(call, now)
+  wait = queued.started(call, now)
   @held[number] = :waiting(wait)
   @numbers[call.serial] = number
   _ = @by_deadline.remove((wait.hard_deadline, call.serial))
   _ = @by_deadline.put((wait.deadline, call.serial), ())
-  (call, number, take entry.value.request)
+  (call, number, take queued.request)
 }
 
 // Extends the deadline of the call that has this number, and returns the call. Returns none if no
@@ -325,6 +353,16 @@ pub fn Outgoing.extend(edit self, number: Number, now: MonotonicTime) -> Call? {
   claim result == (old self).wait_on(number)?.call
   claim @wait_on(number) == (old self).wait_on(number)?.extended(now)
   claim @holds(number) == (old self).holds(number)
+  claim every call: Call {
+    @number_of(call) == (old self).number_of(call)
+      and @wait_of(call)
+        == if result == call {
+          (old self).wait_of(call)?.extended(now)
+        } else {
+          (old self).wait_of(call)
+        }
+  }
+
   claim @differs_only_at(number, old self) and @next_serial == old @next_serial
   claim identical(@queue, old @queue)
 
@@ -349,6 +387,7 @@ pub fn Outgoing.abandon(edit self, call: Call) -> Leftover<Request>? {
     none => identical(self, old self)
   }
 
+  claim not @is_waiting(call) and every other: Call { other == call or @agrees_on(other, old self) }
   claim @next_serial == old @next_serial
 
   claim every now: MonotonicTime {
@@ -359,10 +398,44 @@ pub fn Outgoing.abandon(edit self, call: Call) -> Leftover<Request>? {
 
   wait = try @wait_of(call)
   _ = @by_deadline.remove((wait.deadline, call.serial))
-  if @queue.remove(call.serial) is some(queued) { return :request(take queued.request) }
-  number = @numbers.swap_remove(call.serial) else panic("a call that isn't queued has a number")
-  @held[number] = :abandoned
-  :number(number)
+  if @numbers.swap_remove(call.serial) is some(number) {
+    @held[number] = :abandoned
+    proof leftovers_lose_first(old self, self, call)
+    return :number(number)
+  }
+
+  queued = @queue.remove(call.serial) else panic("a waiting call with no number is queued")
+  proof leftovers_lose_first(old self, self, call)
+  :request(take queued.request)
+}
+
+proof fn leftovers_lose_first<Request: Owned>(
+  before: Outgoing<Request>,
+  after: Outgoing<Request>,
+  call: Call,
+) {
+  require after.endpoint == before.endpoint
+  require every other: Call {
+    other == call or identical(after.leftover_of(other), before.leftover_of(other))
+  }
+
+  require if before.earliest() is some((_, first)) and first == call {
+    before.by_deadline.entries() == [before.by_deadline.entries()[0]] + after.by_deadline.entries()
+  }
+
+  claim every now: MonotonicTime {
+    if before.earliest() is some((deadline, first)) and first == call and deadline <= now {
+      identical(before.leftovers(now), [(call, before.leftover_of(call))] + after.leftovers(now))
+    }
+  } by {
+    prove before.due(now) == [call] + after.due(now)
+    prove not after.due(now).has(call)
+    prove every other in after.due(now) { other != call }
+    prove identical(
+      after.leftovers(now),
+      after.due(now).map(other => (other, before.leftover_of(other))),
+    )
+  }
 }
 
 // Frees a number whose last reply has arrived. Returns the call that this ends, or none if the call
@@ -371,6 +444,10 @@ pub fn Outgoing.finish(edit self, number: Number) -> Call? {
   proved require @holds(number)
 
   claim result == (old self).wait_on(number)?.call and not @holds(number)
+  claim every call: Call {
+    if result == call { not @is_waiting(call) } else { @agrees_on(call, old self) }
+  }
+
   claim @differs_only_at(number, old self) and @next_serial == old @next_serial
   claim identical(@queue, old @queue)
 
@@ -379,6 +456,14 @@ pub fn Outgoing.finish(edit self, number: Number) -> Call? {
   @numbers.swap_remove(wait.call.serial)
   _ = @by_deadline.remove((wait.deadline, wait.call.serial))
   wait.call
+}
+
+// Whether a call is just as it was before.
+pub spec fn Outgoing.agrees_on(self, call: Call, before: Outgoing<Request>) -> Bool {
+  @is_waiting(call) == before.is_waiting(call)
+    and @is_queued(call) == before.is_queued(call)
+    and @number_of(call) == before.number_of(call)
+    and @wait_of(call) == before.wait_of(call)
 }
 
 pub spec fn Outgoing.differs_only_at(self, changed: Number, before: Outgoing<Request>) -> Bool {
