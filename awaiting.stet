@@ -133,6 +133,11 @@ pub unique type Endpoint<Request: Owned, Answer: Owned, Progress: Owned, Failure
     }
   }
 
+  // A call that has been sent waits on the number that it was sent with, if it's still waiting.
+  claim every sent in @sent {
+    if @is_waiting(sent.0) { @number_of(sent.0) == sent.1 }
+  }
+
   // Its calls and its jobs all have its id.
   claim @outgoing.endpoint == @id
   claim every call in @made { call.endpoint == @id }
@@ -422,6 +427,11 @@ pub fn Endpoint.call(
     @made == old @made + [result] and not (old self).was_made(result)
   } else {
     identical(self, old self)
+  }
+
+  // Serials rise, so the claims that put calls in order of serial put them oldest first.
+  claim if succeeds {
+    every earlier in old @made { earlier.serial < result.serial }
   }
 
   claim (fails :disconnected) == not @is_connected
@@ -742,6 +752,10 @@ pub fn Endpoint.receive(
   }
 
   prove @outgoing.next_in_line(now) == (old @outgoing).next_in_line(now)
+  prove every number: Number { @wait_at(number, now) == @outgoing.wait_on(number) }
+  prove identical(events, @events.items() + @events_for(message, now))
+  prove @keeps_deadlines_of(old self)
+  spec advanced = self
   match take message {
     :request(number, request) => @receive_request(number, request)
     :cancel(number) => @receive_cancel(number)
@@ -750,7 +764,24 @@ pub fn Endpoint.receive(
     :failure(number, failure) => @receive_last_reply(number, :failed(failure), now)
     :stopped(number) => @receive_last_reply(number, :canceled, now)
   }
+
+  prove every call: Call {
+    if @is_waiting(call) { advanced.is_waiting(call) }
+  }
+
+  prove @keeps_deadlines_of(advanced)
+  prove @keeps_deadlines_of(old self)
+  prove if started is none {
+    identical(@events.items(), advanced.events.items() + advanced.events_for(old message, now))
+  }
+
+  prove if started is some(call) {
+    identical((old @outgoing).queued(call), advanced.outgoing.queued(call))
+      and @wait_of(call) == advanced.outgoing.queued(call)?.started(call, now)
+  }
 }
+
+// The claims of these four spare the proof of `receive` from looking inside them.
 
 fn Endpoint.receive_request(edit self, number: Number, take request: Request) fails Violation {
   proved require @is_connected
@@ -760,6 +791,21 @@ fn Endpoint.receive_request(edit self, number: Number, take request: Request) fa
     @incoming.is_open(job) == (is_new or (old @incoming).is_open(job))
       and @is_wanted(job) == (is_new or (old self).is_wanted(job))
   }
+
+  claim identical(
+    @events.items(),
+    (old @events).items()
+      + if succeeds {
+        [
+          Event<Request, Answer, Progress, Failure>.requested(
+            (old @incoming).next_job(@id, number),
+            old request,
+          ),
+        ]
+      } else {
+        []
+      },
+  )
 
   // The range is what limits the number of jobs that a peer can make this end keep.
   if not @outgoing.range().has(number) { fail :out_of_range(number) }
@@ -775,12 +821,24 @@ fn Endpoint.receive_cancel(edit self, number: Number) {
       and @is_wanted(job) == ((old self).is_wanted(job) and job.number != number)
   }
 
+  claim if (old self).job_on(number) is some(job) and (old self).is_wanted(job) {
+    identical(@events.items(), (old @events).items() + [:unwanted(job)])
+  } else {
+    identical(@events.items(), (old @events).items())
+  }
+
   if @incoming.cancel(number) is some(job) { @events.push_back(:unwanted(job)) }
 }
 
 fn Endpoint.receive_progress(edit self, number: Number, take progress: Progress, now: MonotonicTime)
     fails Violation {
   claim @keeps_deadlines_of(old self)
+  claim if (old self).call_on(number) is some(call) {
+    identical(@events.items(), (old @events).items() + [:progressed(call, old progress)])
+  } else {
+    identical(@events.items(), (old @events).items())
+  }
+
   claim every other: Number {
     @outgoing.wait_on(other)
       == if other == number {
@@ -804,7 +862,6 @@ fn Endpoint.receive_last_reply(
     @outgoing.is_queued(call) == (@outgoing.queued_at(call, now) is not none)
   }
 
-  // These spare the proof of `receive` from looking inside.
   spec started = (old @outgoing).next_in_line(now)
   spec events = (old @events).items()
     + if (old self).call_on(number) is some(call) {
@@ -953,11 +1010,41 @@ spec fn Endpoint.wait_at(self, number: Number, now: MonotonicTime) -> Wait? {
   if @outgoing.wait_on(number) is some(wait) and now < wait.deadline { wait } else { none }
 }
 
+internal spec fn Endpoint.is_due(self, call: Call, now: MonotonicTime) -> Bool {
+  @wait_of(call) is some(wait) and wait.deadline <= now
+}
+
+// What the user is told if the calls that are due by now all end with this outcome.
+internal spec fn Endpoint.endings_at(
+  self,
+  now: MonotonicTime,
+  outcome: Outcome<Answer, Failure>,
+) -> [Event<Request, Answer, Progress, Failure>] {
+  claim every event in result {
+    match event {
+      :ended(call, how) => @is_due(call, now) and identical(how, outcome)
+      :handed_back(call, request) =>
+        @is_due(call, now) and identical(@queued_request(call), some(request))
+      else => false
+    }
+  }
+
+  events_of<Request, Answer, Progress, Failure>(@outgoing.leftovers(now), outcome)
+}
+
 // What the user is told as these calls end, each with what it leaves.
 spec fn events_of<Request: Owned, Answer: Owned, Progress: Owned, Failure: Owned>(
   leftovers: [(Call, Leftover<Request>?)],
   outcome: Outcome<Answer, Failure>,
 ) -> [Event<Request, Answer, Progress, Failure>] {
+  claim every event in result {
+    any ending in leftovers {
+      identical(event, :ended(ending.0, outcome))
+        or (ending.1 is some(:request(request))
+          and identical(event, :handed_back(ending.0, request)))
+    }
+  }
+
   (call, leftover) = leftovers.first() else return []
   rest = events_of<Request, Answer, Progress, Failure>(leftovers[1..], outcome)
   if leftover is some(:request(request)) {
@@ -972,16 +1059,12 @@ spec fn Endpoint.events_at(
   self,
   now: MonotonicTime,
 ) -> [Event<Request, Answer, Progress, Failure>] {
-  @events.items()
-    + events_of<Request, Answer, Progress, Failure>(@outgoing.leftovers(now), :timed_out)
+  @events.items() + @endings_at(now, :timed_out)
 }
 
 // The events, once every waiting call has ended as disconnected.
 spec fn Endpoint.events_if_cut_off(self) -> [Event<Request, Answer, Progress, Failure>] {
-  @events.items() + events_of<Request, Answer, Progress, Failure>(
-    @outgoing.leftovers(MonotonicTime.distant_future()),
-    :disconnected,
-  )
+  @events.items() + @endings_at(MonotonicTime.distant_future(), :disconnected)
 }
 
 // The unsent messages, once the calls that are due by now have timed out.
@@ -1017,7 +1100,7 @@ spec fn cancels_of<Request: Owned, Answer: Owned, Progress: Owned, Failure: Owne
 
 // What the user is told about a message from the peer. A violation, a reply to a call that has
 // ended and a cancel that finds no wanted job all go untold.
-spec fn Endpoint.events_for(
+internal spec fn Endpoint.events_for(
   self,
   message: Message<Request, Answer, Progress, Failure>,
   now: MonotonicTime,
@@ -1098,6 +1181,21 @@ internal spec fn Endpoint.job_on(self, number: Number) -> Job? { @incoming.job_o
 
 // The call and the number of each request that has been sent, oldest first.
 internal spec fn Endpoint.sent_calls(self) -> [(Call, Number)] { @sent }
+
+// The queued call that a message would start, with its number and its request.
+internal spec fn Endpoint.started_by(
+  self,
+  message: Message<Request, Answer, Progress, Failure>,
+  now: MonotonicTime,
+) -> (Call, Number, Request)? {
+  call = try @outgoing.next_in_line(now)
+  (call, try @number_freed_by(message), try @queued_request(call))
+}
+
+// The request of a call that's queued.
+internal spec fn Endpoint.queued_request(self, call: Call) -> Request? {
+  @outgoing.queued(call)?.request
+}
 
 internal spec fn Endpoint.call_count(self) -> Int { @outgoing.next_serial }
 

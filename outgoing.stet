@@ -1,5 +1,7 @@
 // The calls that this end has made, the numbers that they hold, and their deadlines. The only
 // payloads that come here are the requests of queued calls.
+part proofs/outgoing
+
 import sorted { SortedMap }
 import uuid { Uuid }
 import ./numbers { Number, NumberRange, Pool, count_up }
@@ -407,35 +409,6 @@ pub fn Outgoing.abandon(edit self, call: Call) -> Leftover<Request>? {
   queued = @queue.remove(call.serial) else panic("a waiting call with no number is queued")
   proof leftovers_lose_first(old self, self, call)
   :request(take queued.request)
-}
-
-proof fn leftovers_lose_first<Request: Owned>(
-  before: Outgoing<Request>,
-  after: Outgoing<Request>,
-  call: Call,
-) {
-  require after.endpoint == before.endpoint
-  require every other: Call {
-    other == call or identical(after.leftover_of(other), before.leftover_of(other))
-  }
-
-  require if before.earliest() is some((_, first)) and first == call {
-    before.by_deadline.entries() == [before.by_deadline.entries()[0]] + after.by_deadline.entries()
-  }
-
-  claim every now: MonotonicTime {
-    if before.earliest() is some((deadline, first)) and first == call and deadline <= now {
-      identical(before.leftovers(now), [(call, before.leftover_of(call))] + after.leftovers(now))
-    }
-  } by {
-    prove before.due(now) == [call] + after.due(now)
-    prove not after.due(now).has(call)
-    prove every other in after.due(now) { other != call }
-    prove identical(
-      after.leftovers(now),
-      after.due(now).map(other => (other, before.leftover_of(other))),
-    )
-  }
 }
 
 // Frees a number whose last reply has arrived. Returns the call that this ends, or none if the call

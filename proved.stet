@@ -7,7 +7,7 @@
 part proofs/pair
 
 import uuid { Uuid }
-import ./awaiting { Call, Endpoint, Event, Job, Message, Number, NumberRange, Timeouts }
+import ./awaiting { Call, Endpoint, Event, Job, Message, Number, NumberRange, Outcome, Timeouts }
 
 pub type End = Endpoint<Int, Int, Int, Int>
 pub type Sent = Message<Int, Int, Int, Int>
@@ -18,10 +18,10 @@ pub type Told = Event<Int, Int, Int, Int>
 pub type Side {
   end: End,
   wire: List<Sent> = [],
-  // These record what the user did and saw. A reply is kept with the serial of its job.
+  // These record what the user did and saw. A reply is kept with the call that opened its job.
   calls: List<Made> = [],
   canceled: List<Call> = [],
-  given: List<(Size, Reply)> = [],
+  given: ProofOnly<List<(Call?, Reply)>> = proof_only([]),
   seen: List<Told> = [],
 }
 
@@ -30,6 +30,7 @@ pub type Reply = progress(Int) | answer(Int) | failure(Int) | stopped
 
 pub type Action =
   | call(Int, Timeouts, MonotonicTime)
+  | set_queue_limit(Size)
   | cancel(Call)
   | reply(Job, Reply)
   | send
@@ -45,23 +46,34 @@ pub spec fn reply_could_arrive(caller: Side, callee: Side, number: Number) -> Bo
   caller.requests(number) > 0 or callee.end.owes(number) or callee.replies(number).size > 0
 }
 
-// Whether an event is true to what the two users did. The job that a call opens has the same
-// serial, which is the call's position in `calls`.
+// The call that opened one of the peer's jobs. A job's serial is its request's position among those
+// that were sent.
+pub spec fn Side.call_for(self, job: Job) -> Call? { @end.sent_calls().get(job.serial)?.0 }
+
+// Whether the user made this call with this request. A call's serial is its position in `calls`.
+pub spec fn Side.has_made(self, call: Call, request: Int) -> Bool {
+  @calls.get(call.serial) == Made { call, request }
+}
+
+// Whether an event is true to what the two users did.
 pub spec fn is_true(event: Told, here: Side, peer: Side) -> Bool {
   match event {
-    :requested(job, request) => peer.calls.get(job.serial)?.request == request
+    :requested(job, request) => peer.call_for(job) is some(call) and peer.has_made(call, request)
     :started(call, number) => here.end.sent_calls().has((call, number))
-    :handed_back(call, request) => here.calls.get(call.serial) == Made { call, request }
-    :progressed(call, progress) => peer.given.has((call.serial, :progress(progress)))
-    :ended(call, :answered(answer)) => peer.given.has((call.serial, :answer(answer)))
-    :ended(call, :failed(failure)) => peer.given.has((call.serial, :failure(failure)))
-    :ended(call, :canceled) => here.canceled.has(call) or peer.given.has((call.serial, :stopped))
+    // No job is for a call whose request was handed back, so it's safe to make it again.
+    :handed_back(call, request) => here.has_made(call, request)
+      and not here.end.is_waiting(call)
+      and every sent in here.end.sent_calls() { sent.0 != call }
+    :progressed(call, progress) => peer.given.has((some(call), :progress(progress)))
+    :ended(call, :answered(answer)) => peer.given.has((some(call), :answer(answer)))
+    :ended(call, :failed(failure)) => peer.given.has((some(call), :failure(failure)))
+    :ended(call, :canceled) => here.canceled.has(call) or peer.given.has((some(call), :stopped))
     :ended(_, :disconnected) => not here.end.is_connected
     // The claims of `advance` and `receive` say when this happens.
     :ended(_, :timed_out) => true
     // A late cancel never reaches the next job with its number.
     :unwanted(job) => not here.end.is_connected
-      or (peer.calls.get(job.serial) is some(made) and not peer.end.is_waiting(made.call))
+      or (peer.call_for(job) is some(call) and not peer.end.is_waiting(call))
   }
 }
 
@@ -133,6 +145,7 @@ fn act(edit here: Side, edit peer: Side, action: Action) {
 
   match action {
     :call(request, timeouts, now) => call(edit here, peer, request, timeouts, now)
+    :set_queue_limit(limit) => set_queue_limit(edit here, peer, limit)
     :cancel(call) => cancel(edit here, peer, call)
     :reply(job, given) => reply(edit here, peer, job, given)
     :send => send(edit here, peer)
@@ -149,35 +162,95 @@ fn call(edit here: Side, peer: Side, request: Int, timeouts: Timeouts, now: Mono
   claim are_in_step(here, peer)
   claim agree(here, peer)
 
-  made = here.end.call(request, timeouts, now) catch _ { return }
+  made = try_call(edit here.end, request, timeouts, now) else return
   here.calls.push(Made { call: made, request })
-  given = here.end.number_of(made) else return
-  prove here.in_flight() == (old here).in_flight() + [:request(given, request)]
-  prove here.all_requests() == (old here).all_requests() + [:request(given, request)]
   prove made.serial == (old here).calls.size
-  prove every number: Number {
-    here.end.call_on(number) == if number == given { made } else { (old here).end.call_on(number) }
+  prove keeps_record(here)
+  proof stays_true(old here, here, peer)
+  prove is_told_truth(here, peer)
+  given = here.end.number_of(made) else {
+    prove here.in_flight() == (old here).in_flight()
+    prove every number: Number { is_accounted_for(here, peer, number) }
+    prove every number: Number { is_accounted_for(peer, here, number) }
+    prove requests_match(here, peer)
+    prove jobs_match(here, peer)
+    return
   }
 
+  prove is_accounted_for(old here, peer, given)
   prove not reply_could_arrive(old here, peer, given)
+  proof only_requests_count(old here, here, [], [:request(given, request)])
+  prove every message in (old here).in_flight() {
+    not (message is :request(number, _) and number == given)
+  }
+
   prove every message in (old here).all_requests() {
     not (message is :request(number, _) and number == given)
   }
 
   prove every message in peer.in_flight() { not message.is_reply_to(given) }
+  prove every number: Number { is_accounted_for(here, peer, number) }
+  prove every number: Number { is_accounted_for(peer, here, number) }
   prove requests_match(here, peer)
   prove requests_match(peer, here)
-  prove jobs_match(here, peer) and jobs_match(peer, here)
+  prove jobs_match(here, peer)
+  prove jobs_match(peer, here)
   prove replies_match(here, peer)
   prove replies_match(peer, here)
-  prove every message in (old here).in_flight() {
-    not (message is :request(number, _) and number == given)
-  }
-
   prove cancels_match(here, peer)
   prove cancels_match(peer, here)
-  prove is_told_truth(here, peer)
-  prove is_told_truth(peer, here)
+}
+
+// Its claims spare the proof of `call` from looking inside the endpoint.
+fn try_call(edit end: End, request: Int, timeouts: Timeouts, now: MonotonicTime) -> Call? {
+  claim if result is some(made) {
+    made.serial == (old end).call_count()
+      and end.call_count() == made.serial + 1
+      and end.is_connected
+      and end.is_waiting(made)
+      and every call: Call {
+        end.is_waiting(call) == (call == made or (old end).is_waiting(call))
+          and end.queued_request(call)
+            == if call == made and end.is_queued(made) {
+              request
+            } else {
+              (old end).queued_request(call)
+            }
+      }
+  } else {
+    identical(end, old end)
+  }
+
+  claim if result is some(made) and end.number_of(made) is some(given) {
+    end.unsent() == (old end).unsent() + [:request(given, request)]
+      and end.sent_calls() == (old end).sent_calls() + [(made, given)]
+      and end.range().has(given)
+      and not (old end).holds(given)
+  } else {
+    end.unsent() == (old end).unsent() and end.sent_calls() == (old end).sent_calls()
+  }
+
+  claim every number: Number {
+    is_given = result is some(made) and end.number_of(made) == number
+    end.holds(number) == (is_given or (old end).holds(number))
+      and end.call_on(number) == if is_given { result } else { (old end).call_on(number) }
+      and end.job_on(number) == (old end).job_on(number)
+      and end.owes(number) == (old end).owes(number)
+  }
+
+  claim end.is_connected == (old end).is_connected and end.range() == (old end).range()
+  claim end.job_count() == (old end).job_count() and end.untaken() == (old end).untaken()
+
+  end.call(request, timeouts, now) catch _ { return none }
+}
+
+fn set_queue_limit(edit here: Side, peer: Side, limit: Size) {
+  proved require are_in_step(here, peer) and agree(here, peer)
+
+  claim are_in_step(here, peer)
+  claim agree(here, peer)
+
+  here.end.set_queue_limit(limit)
 }
 
 fn cancel(edit here: Side, peer: Side, call: Call) {
@@ -194,8 +267,14 @@ fn cancel(edit here: Side, peer: Side, call: Call) {
 
   if not here.end.cancel(call) { return }
   here.canceled.push(call)
-  proof cancels_count_for_nothing(old here, here, cancels)
-  proof cancels_still_match(old here, here, peer, cancels)
+  proof only_requests_count(old here, here, cancels, [])
+  proof cancels_still_match(old here, here, peer, cancels, [])
+  proof stays_true(old here, here, peer)
+  prove if (old here).end.queued_request(call) is some(request) {
+    is_true(:handed_back(call, request), here, peer)
+  }
+
+  prove is_told_truth(here, peer)
 }
 
 fn reply(edit here: Side, peer: Side, job: Job, given: Reply) {
@@ -205,7 +284,7 @@ fn reply(edit here: Side, peer: Side, job: Job, given: Reply) {
   claim agree(here, peer)
 
   if not give(edit here.end, job, given) { return }
-  here.given.push((job.serial, given))
+  here.given = proof_only(here.given + [(peer.call_for(job), given)])
   spec message = message_for(job.number, given)
   prove here.in_flight() == (old here).in_flight() + [message]
   prove here.all_requests() == (old here).all_requests()
@@ -250,7 +329,11 @@ fn give(edit end: End, job: Job, given: Reply) -> Bool {
 
   claim end.is_connected == (old end).is_connected and end.range() == (old end).range()
   claim end.call_count() == (old end).call_count() and end.job_count() == (old end).job_count()
-  claim end.untaken() == (old end).untaken()
+  claim end.untaken() == (old end).untaken() and end.sent_calls() == (old end).sent_calls()
+  claim every call: Call {
+    end.is_waiting(call) == (old end).is_waiting(call)
+      and end.queued_request(call) == (old end).queued_request(call)
+  }
 
   match given {
     :progress(progress) => end.report(job, progress)
@@ -286,8 +369,11 @@ fn advance(edit here: Side, peer: Side, now: MonotonicTime) {
   claim agree(here, peer)
 
   here.end.advance(now)
-  proof cancels_count_for_nothing(old here, here, (old here).end.cancels_due(now))
-  proof cancels_still_match(old here, here, peer, (old here).end.cancels_due(now))
+  proof stays_true(old here, here, peer)
+  proof endings_are_true(old here, here, peer, now, :timed_out)
+  prove is_told_truth(here, peer)
+  proof only_requests_count(old here, here, (old here).end.cancels_due(now), [])
+  proof cancels_still_match(old here, here, peer, (old here).end.cancels_due(now), [])
 }
 
 fn disconnect(edit here: Side, peer: Side) {
@@ -297,7 +383,15 @@ fn disconnect(edit here: Side, peer: Side) {
   claim agree(here, peer)
 
   here.end.disconnect()
+  proof stays_true(old here, here, peer)
+  proof endings_are_true(old here, here, peer, MonotonicTime.distant_future(), :disconnected)
+  prove is_told_truth(here, peer)
+  prove every number: Number {
+    here.end.call_on(number) is none and here.end.job_on(number) is none
+  }
 
+  prove jobs_match(here, peer)
+  prove cancels_match(here, peer)
   prove every number: Number { here.requests(number) <= (old here).requests(number) }
 }
 
@@ -334,34 +428,50 @@ fn receive(edit here: Side, edit peer: Side, now: MonotonicTime) {
   prove not here.end.is_connected or not here.end.is_violated_by(message)
   prove (old peer).all_requests()
     == if message is :request(_, _) { [message] + peer.all_requests() } else { peer.all_requests() }
-  here.end.receive(message, now)
-  spec cancels = if here.end.is_connected { (old here).end.cancels_due(now) } else { [] }
-  prove every cancel in cancels { cancel is :cancel(about) and here.end.call_on(about) is none }
-  proof cancels_count_for_nothing(old here, here, cancels)
+  spec start = here.end.started_by(message, now)
+  spec cancels = if here.end.is_connected { here.end.cancels_due(now) } else { [] }
+  take_in(edit here.end, message, now)
+  spec started: [Sent] = if start is some((_, given, request)) {
+    [:request(given, request)]
+  } else {
+    []
+  }
+
+  prove here.in_flight() == (old here).in_flight() + cancels + started
+  prove every cancel in cancels {
+    cancel is :cancel(about) and (start?.1 == about or here.end.call_on(about) is none)
+  }
+
+  proof only_requests_count(old here, here, cancels, started)
+  prove if start is some((_, given, _)) {
+    given == number
+      and (old here).requests(number) == 0
+      and not peer.end.owes(number)
+      and peer.replies(number).size == 0
+  }
+
   prove every other: Number { is_accounted_for(here, peer, other) }
   prove every other: Number { is_accounted_for(peer, here, other) }
-  prove every other: Number {
-    here.end.call_on(other) is none or here.end.call_on(other) == (old here).end.call_on(other)
+  prove if start is not none {
+    every sent in (old here).in_flight() { not (sent is :request(about, _) and about == number) }
   }
 
-  spec is_new = here.end.is_connected and message is :request(_, _)
-  prove here.end.job_count() == (old here).end.job_count() + Int(is_new)
-  prove here.end.call_count() == (old here).end.call_count()
-  prove every other: Number {
-    if is_new and other == number {
-      here.end.job_on(other)?.serial == (old here).end.job_count()
-    } else {
-      here.end.job_on(other) == (old here).end.job_on(other)
-    }
+  prove if start is not none {
+    every sent in (old here).all_requests() { not (sent is :request(about, _) and about == number) }
   }
 
+  prove if start is not none {
+    every sent in peer.in_flight() { not sent.is_reply_to(number) }
+  }
+
+  prove keeps_record(here)
   prove requests_match(here, peer)
   prove requests_match(peer, here)
   prove jobs_match(here, peer)
   prove jobs_match(peer, here)
   prove replies_match(here, peer)
   prove replies_match(peer, here)
-  proof cancels_still_match(old here, here, old peer, cancels)
+  proof cancels_still_match(old here, here, old peer, cancels, started)
   prove cancels_match(here, peer)
   prove every at in 0..peer.in_flight().size {
     peer.in_flight()[at] == (old peer).in_flight()[at + 1]
@@ -369,8 +479,87 @@ fn receive(edit here: Side, edit peer: Side, now: MonotonicTime) {
 
   prove (old peer).in_flight()[0] == message
   prove cancels_match(peer, here)
+  proof stays_true(old here, here, old peer)
+  proof endings_are_true(old here, here, peer, now, :timed_out)
   prove is_told_truth(peer, here)
+  prove if here.end.is_connected {
+    every event in (old here).end.events_for(message, now) { is_true(event, here, peer) }
+  }
+
   prove is_told_truth(here, peer)
+}
+
+// Its claims spare the proof of `receive` from looking inside the endpoint.
+fn take_in(edit end: End, message: Sent, now: MonotonicTime) {
+  proved require not end.is_connected or not end.is_violated_by(message)
+
+  spec start = (old end).started_by(message, now)
+
+  claim succeeds
+  claim if not end.is_connected {
+    identical(end, old end) and start is none
+  } else if start is some((call, number, request)) {
+    end.unsent() == (old end).unsent() + (old end).cancels_due(now) + [:request(number, request)]
+      and end.untaken()
+        == (old end).untaken()
+          + (old end).endings_at(now, :timed_out)
+          + (old end).events_for(message, now)
+          + [:started(call, number)]
+      and end.sent_calls() == (old end).sent_calls() + [(call, number)]
+      and message.is_last_reply_to(number)
+      and (old end).queued_request(call) == request
+      and end.call_on(number) == call
+      and end.is_waiting(call)
+  } else {
+    end.unsent() == (old end).unsent() + (old end).cancels_due(now)
+      and end.untaken()
+        == (old end).untaken()
+          + (old end).endings_at(now, :timed_out)
+          + (old end).events_for(message, now)
+      and end.sent_calls() == (old end).sent_calls()
+  }
+
+  claim every number: Number {
+    is_freed = end.is_connected and message.is_last_reply_to(number) and start is none
+    end.holds(number) == ((old end).holds(number) and not is_freed)
+  }
+
+  claim every number: Number {
+    start?.1 == number
+      or end.call_on(number) is none
+      or end.call_on(number) == (old end).call_on(number)
+  }
+
+  claim if end.is_connected {
+    every sent in (old end).cancels_due(now) {
+      sent is :cancel(number) and (start?.1 == number or end.call_on(number) is none)
+    }
+  }
+
+  claim every call: Call {
+    if end.is_waiting(call) {
+      (old end).is_waiting(call) and not (old end).is_due(call, now)
+    }
+  }
+
+  claim every call: Call {
+    end.queued_request(call) is none or end.queued_request(call) == (old end).queued_request(call)
+  }
+
+  claim end.job_count()
+    == (old end).job_count() + Int(end.is_connected and message is :request(_, _))
+  claim every number: Number {
+    if end.is_connected and message is :request(about, _) and about == number {
+      end.job_on(number)?.serial == (old end).job_count()
+    } else {
+      end.job_on(number) == (old end).job_on(number)
+    }
+  }
+
+  claim end.is_connected == (old end).is_connected and end.range() == (old end).range()
+  claim end.call_count() == (old end).call_count()
+
+  end.receive(message, now)
 }
 
 // All that's on its way from this side, oldest first.

@@ -23,19 +23,35 @@ spec fn is_accounted_for(caller: Side, callee: Side, number: Number) -> Bool {
     and (not holds or caller.end.range().has(number))
 }
 
-proof fn cancels_count_for_nothing(before: Side, after: Side, cancels: [Sent]) {
-  require after.in_flight() == before.in_flight() + cancels
-  require every message in cancels { message is :cancel(_) }
+// A step may send some cancels, and then at most one request.
+spec fn has_sent(before: Side, after: Side, cancels: [Sent], started: [Sent]) -> Bool {
+  after.in_flight() == before.in_flight() + cancels + started
+    and (every message in cancels { message is :cancel(_) })
+    and (started is [] | [:request(_, _)])
+}
 
-  claim after.all_requests() == before.all_requests()
+proof fn only_requests_count(before: Side, after: Side, cancels: [Sent], started: [Sent]) {
+  require has_sent(before, after, cancels, started)
+
+  claim after.all_requests() == before.all_requests() + started
   claim every number: Number {
-    after.requests(number) == before.requests(number)
+    after.requests(number) == before.requests(number) + Int(is_request_for(started, number))
       and after.replies(number) == before.replies(number)
   }
 
   prove every number: Number {
     cancels.filter(message => message.is_reply_to(number)).size == 0
   }
+
+  prove every number: Number {
+    started.filter(message => message.is_reply_to(number)).size == 0
+  }
+
+  prove every number: Number { after.replies(number) == before.replies(number) }
+}
+
+spec fn is_request_for(started: [Sent], number: Number) -> Bool {
+  started is [:request(about, _)] and about == number
 }
 
 // The two ends agree on which call each message and each job is for.
@@ -54,27 +70,30 @@ spec fn agree(one: Side, other: Side) -> Bool {
     and is_told_truth(other, one)
 }
 
-// A call's serial is its position among those that were made.
+// Each call is on record, and one that's queued still has the request that it was made with.
 spec fn keeps_record(side: Side) -> Bool {
   side.calls.size == side.end.call_count()
-    and side.calls.size == side.end.sent_calls().size
     and (every at, made in side.calls { made.call.serial == at })
+    and (every call: Call {
+      if side.end.queued_request(call) is some(request) { side.has_made(call, request) }
+    })
 }
 
-// The requests on their way are those of the calls that have no job yet, in order.
+// The requests on their way are those of the calls that were sent and have no job yet, in order.
 spec fn requests_match(caller: Side, callee: Side) -> Bool {
   requests = caller.all_requests()
+  sent = caller.end.sent_calls()
   first = callee.end.job_count()
 
   not callee.end.is_connected
-    or (first + requests.size <= caller.calls.size
-      and (not caller.end.is_connected or first + requests.size == caller.calls.size)
+    or (first + requests.size <= sent.size
+      and (not caller.end.is_connected or first + requests.size == sent.size)
       and every at, message in requests {
         message is :request(number, request)
-          and caller.calls[first + at].request == request
-          and caller.end.sent_calls().get(first + at)?.1 == number
+          and caller.has_made(sent[first + at].0, request)
+          and sent[first + at].1 == number
           and (caller.end.call_on(number) is none
-            or caller.end.call_on(number)?.serial == first + at)
+            or caller.end.call_on(number) == sent[first + at].0)
       })
 }
 
@@ -83,7 +102,8 @@ spec fn jobs_match(caller: Side, callee: Side) -> Bool {
   every number: Number {
     if callee.end.job_on(number) is some(job) {
       caller.end.sent_calls().get(job.serial)?.1 == number
-        and (caller.end.call_on(number) is none or caller.end.call_on(number)?.serial == job.serial)
+        and (caller.end.call_on(number) is none
+          or caller.end.call_on(number) == caller.call_for(job))
     }
   }
 }
@@ -92,7 +112,7 @@ spec fn jobs_match(caller: Side, callee: Side) -> Bool {
 spec fn replies_match(caller: Side, callee: Side) -> Bool {
   every message in callee.in_flight() {
     if reply_in(message) is some((number, given)) and caller.end.call_on(number) is some(call) {
-      callee.given.has((call.serial, given))
+      callee.given.has((some(call), given))
     }
   }
 }
@@ -109,14 +129,29 @@ spec fn cancels_match(caller: Side, callee: Side) -> Bool {
   }
 }
 
-proof fn cancels_still_match(before: Side, after: Side, peer: Side, cancels: [Sent]) {
-  require cancels_match(before, peer), after.in_flight() == before.in_flight() + cancels
+// A call can time out, and have its number go to a queued call, in one step. Its cancel then goes
+// ahead of the new request.
+proof fn cancels_still_match(
+  before: Side,
+  after: Side,
+  peer: Side,
+  cancels: [Sent],
+  started: [Sent],
+) {
+  require cancels_match(before, peer), has_sent(before, after, cancels, started)
   require every message in cancels {
-    message is :cancel(number) and after.end.call_on(number) is none
+    message is :cancel(number)
+      and (is_request_for(started, number) or after.end.call_on(number) is none)
   }
 
   require every number: Number {
-    if before.end.call_on(number) is none { after.end.call_on(number) is none }
+    if is_request_for(started, number) {
+      not peer.end.owes(number) and every message in before.in_flight() {
+        not (message is :request(about, _) and about == number)
+      }
+    } else {
+      before.end.call_on(number) is not none or after.end.call_on(number) is none
+    }
   }
 
   claim cancels_match(after, peer)
@@ -124,6 +159,68 @@ proof fn cancels_still_match(before: Side, after: Side, peer: Side, cancels: [Se
 
 spec fn is_told_truth(here: Side, peer: Side) -> Bool {
   every event in here.seen + here.end.untaken() { is_true(event, here, peer) }
+}
+
+// A side only adds to its record, and a call that has ended is never sent and never waits again.
+spec fn has_moved_on(before: Side, after: Side) -> Bool {
+  sent = after.end.sent_calls()
+
+  before.calls.is_prefix_of(after.calls)
+    and before.end.sent_calls().is_prefix_of(sent)
+    and (every call in before.canceled { after.canceled.has(call) })
+    and (every given in before.given { after.given.has(given) })
+    and (before.end.is_connected or not after.end.is_connected)
+    and (every call: Call {
+      if after.end.is_waiting(call) {
+        before.end.is_waiting(call) or call.serial >= before.calls.size
+      }
+    })
+    and (every at in before.end.sent_calls().size..sent.size { after.end.is_waiting(sent[at].0) })
+}
+
+proof fn stays_true(before: Side, after: Side, peer: Side) {
+  require has_moved_on(before, after), before.calls.size == before.end.call_count()
+  require is_told_truth(before, peer), is_told_truth(peer, before)
+
+  claim every event in before.seen + before.end.untaken() { is_true(event, after, peer) }
+  claim is_told_truth(peer, after)
+
+  prove every job: Job {
+    if before.call_for(job) is some(call) {
+      after.call_for(job) == call and call.serial < before.calls.size
+    }
+  }
+
+  prove every event: Told {
+    if is_true(event, before, peer) { is_true(event, after, peer) }
+  }
+
+  prove every event: Told {
+    if is_true(event, peer, before) { is_true(event, peer, after) }
+  }
+}
+
+// The calls that were due have all ended, and those that were queued were never sent.
+proof fn endings_are_true(
+  before: Side,
+  after: Side,
+  peer: Side,
+  now: MonotonicTime,
+  outcome: Outcome<Int, Int>,
+) {
+  require keeps_record(before), has_moved_on(before, after)
+  require outcome is :timed_out or (outcome is :disconnected and not after.end.is_connected)
+  require every call: Call {
+    if before.end.is_due(call, now) { not after.end.is_waiting(call) }
+  }
+
+  claim every event in before.end.endings_at(now, outcome) { is_true(event, after, peer) }
+
+  prove every call: Call {
+    if before.end.is_queued(call) {
+      every sent in before.end.sent_calls() { sent.0 != call }
+    }
+  }
 }
 
 spec fn Side.all_requests(self) -> [Sent] {
