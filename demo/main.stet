@@ -34,7 +34,12 @@ fn Device.ask(edit self, title: Str, take request: Request, now: MonotonicTime) 
   }
 
   @titles[call] = title
-  if @link.number_of(call) is some(number) { Console.print("{@name}: {title} is number {number}") }
+  if @link.number_of(call) is some(number) {
+    Console.print("{@name}: {title} is number {number}")
+  } else {
+    Console.print("{@name}: {title} is queued")
+  }
+
   call
 }
 
@@ -120,6 +125,16 @@ fn main() {
   run_for(5, edit office, edit printer, edit now)
 
   office.ask("the memo", :print(5), now)
+
+  // With a queue, calls wait for a number. The flyer frees one, which goes to the menu.
+  office.link.set_queue_limit(2)
+  office.ask("the flyer", :print(1), now)
+  for title in ["the poster", "the banner", "the menu", "the map"] {
+    office.ask(title, :print(3), now)
+  }
+
+  run_for(1, edit office, edit printer, edit now)
+
   office.link.disconnect()
   office.handle_events()
 }
