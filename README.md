@@ -31,6 +31,8 @@ fn handle_events(edit link: Link) {
         link.answer(job, word.size)
       }
       :unwanted(job) => link.stop(job)
+      // These two only come if you set a queue limit.
+      :started(_, _) | :handed_back(_, _) => {}
       :progressed(_, percent) => Console.print("progress: {percent}%")
       :ended(_, :answered(size)) => Console.print("answer: {size}")
       :ended(call, outcome) => Console.print("call {call.serial}: {outcome.name}")
@@ -56,23 +58,63 @@ fn main() {
 }
 ```
 
-With a real connection, wait for a message or for `next_deadline()`, whichever comes first, and call `receive` or `advance`. Then take all the events and all the messages. demo/main.stet has calls in both directions, sends them as JSON, and shows all five outcomes.
+With a real connection, wait for a message or for `next_deadline()`, whichever comes first, and call `receive` or `advance`. Then take all the events and all the messages. demo/main.stet has calls in both directions, sends them as JSON, and shows all five outcomes and the queue.
 
 | Method | What it does |
 |-|-|
 | `Endpoint.new(range, id)` | Makes one end of a connection. Each of its calls and jobs has that id as its `endpoint`. The id is never sent. |
-| `call(request, timeouts, now)` | Starts a call, and returns a `Call`, which can be a Map's key. It fails if every number is in use or the connection has ended, which `can_call()` tells you first. |
-| `cancel(call)` | Ends a call at once, and asks the peer to stop. |
+| `call(request, timeouts, now)` | Makes a call, and returns a `Call`, which can be a Map's key. It fails if every number is in use and the queue is full, or the connection has ended, which `can_call()` tells you first. |
+| `set_queue_limit(limit)` | Sets how many calls may be queued. It starts at 0. |
+| `cancel(call)` | Ends a call at once, and asks the peer to stop if the call was sent. |
 | `report(job, progress)` | Reports progress on a `Job`, which is one of the peer's calls. That restarts its idle timeout. |
 | `answer(job, answer)`, `reject(job, failure)`, `stop(job)` | Finish a job. If the peer's call is still waiting, it ends as answered, failed or canceled. |
 | `is_waiting(call)`, `is_wanted(job)` | Say whether a call has yet to end, and whether a job is still worth working on. |
-| `number_of(call)` | Returns the number that a waiting call has. |
+| `is_queued(call)`, `number_of(call)` | Say whether a call is queued, and which number it has. A call that's queued or has ended has none. |
+| `counts()` | Returns how many calls are `queued`, how many are `numbered` and still waiting, and how many numbers are held for `abandoned` ones. All three are 0 after a disconnect. |
 | `receive(message, now)` | Times out the calls that are due, and then takes in a message. If it's a reply with a number that isn't held, or a request with one that's in use or out of range, it's dropped and this fails with a `Violation`. |
 | `advance(now)`, `next_deadline()` | Time out the calls that are due, and say when the next one is. |
 | `disconnect()` | Ends every call and job, and drops unsent messages. Later messages are ignored. |
 | `next_message()`, `next_event()` | Return what to send and what has happened, oldest first. Both queues grow until you take from them. |
 
-`cancel`, `report`, `answer`, `reject` and `stop` return false, and do nothing, if the call or job is already over, or is another Endpoint's. So does `report` if the job is unwanted. A step takes time logarithmic in the number of waiting calls, for each call that it touches. Memory depends on how many calls were open at once, and not on the size of the range or on how many calls have been made.
+`cancel`, `report`, `answer`, `reject` and `stop` return false, and do nothing, if the call or job is already over, or is another Endpoint's. So does `report` if the job is unwanted. A step takes time logarithmic in the number of waiting calls, queued or not, for each call that it touches. Memory depends on how many calls were open at once, and not on the size of the range, the queue's limit or how many calls have been made.
+
+## Queueing calls
+Set a limit, and a call that finds every number held is queued and not refused. With the helpers above, this sends 1,000 calls through 255 numbers, and prints `745 queued` and then 1,000 answers.
+
+```stet
+fn main() {
+  numbers = NumberRange { first: 1, last: 255 }
+  var client = Link.new(numbers, uuid.v4(Random.bytes(16)))
+  var server = Link.new(numbers, uuid.v4(Random.bytes(16)))
+
+  client.set_queue_limit(10_000)
+  for _ in 0..1000 { _ = client.call("hello", Timeouts { idle: 5s, total: 1m }, Clock.monotonic()) }
+  Console.print("{client.counts().queued} queued")
+
+  while client.next_deadline() is not none {
+    deliver(edit client, edit server)
+    handle_events(edit server)
+    deliver(edit server, edit client)
+    client.advance(Clock.monotonic())
+    while client.next_event() is some(event) {
+      match event {
+        :handed_back(_, word) => Console.print("{word} was never sent, so it's safe to retry")
+        :ended(_, :answered(size)) => Console.print("answer: {size}")
+        :ended(call, outcome) => Console.print("call {call.serial}: {outcome.name}")
+        else => {}
+      }
+    }
+  }
+}
+```
+
+- **A queued call counts as waiting,** and keeps the same `Call` for life. It has no number, and nothing is sent for it. The peer needs no queue.
+- **When a last reply frees a number, the oldest queued call gets it** in the same `receive`. Its request is that step's last message, and `:started(call, number)` is its last event. A call that was never queued has no such event.
+- **The hard deadline counts from when you made the call,** and is a queued call's only deadline. The idle timeout starts at the time that you give with the reply that frees the number, or when the call was made, if that's later. Calls time out before a reply is taken in, so a queued call that's due never starts.
+- **A call that's canceled, times out or is disconnected in the queue gives you its request back,** in a `:handed_back(call, request)` event just before its `:ended`. The peer never saw it, so you can safely retry. A call that ever had a number isn't handed back.
+- **You can change the limit at any time.** Lowering it ends no call. While every number is held, new calls are refused with `:no_free_number` until fewer than the limit are queued.
+
+**Numbers don't rest while calls are queued,** since each is reused as soon as it's freed. So a repeated reply may go unnoticed, and be taken for the next call's.
 
 ## Which number a call gets
 A new call gets the lowest number that has never been used on this connection. But if there's none, or if 1,024 or more freed numbers are resting, it gets the one that was freed longest ago.
@@ -81,7 +123,7 @@ A number is freed when its last reply is received. So an abandoned call's number
 
 A reply of any kind that has a resting number fails with `:unexpected_reply`, and reaches no call. That's how you hear of a peer that answers twice, or reports just after its answer.
 
-**This can't catch every repeat.** If the range is small or nearly full, or the repeat is very late, its number may be in use again. The new call then gets it as its own, and there's no `Violation` for it.
+**This can't catch every repeat.** If the range is small or nearly full, calls are queued, or the repeat is very late, its number may be in use again. The new call then gets it as its own, and there's no `Violation` for it.
 
 ## What it needs from you
 - **A connection that delivers each message once and in order,** or breaks. Send messages in the order that `next_message` returns them.
@@ -93,14 +135,16 @@ A reply of any kind that has a resting number fails with `:unexpected_reply`, an
 
 ## What's proved
 Of one Endpoint, whatever you and the peer do:
-- Every call is either still waiting or has exactly one `:ended` event. None is waiting after `disconnect`.
-- Progress never moves a call's deadline past its hard deadline, or brings it closer. `advance` and `receive` end every call whose deadline has come. Only `cancel`, `disconnect` or a last reply ends one sooner.
-- Each call gets the outcome that fits how it ended. It's reported as timed out exactly if `advance` or `receive` finds that its deadline has come, and calls that are due together end in the order of their deadlines. The order of calls with equal deadlines is only tested.
-- A call that you cancel, or that times out, sends exactly one cancel. Requests, progress and last replies are sent once, with the right number and an unchanged payload. Messages and events come out oldest first, and none is lost, except that `disconnect` drops the unsent messages.
+- Every call, queued or not, is either still waiting or has exactly one `:ended` event. None is waiting after `disconnect`.
+- Progress never moves a call's deadline past its hard deadline, or brings it closer. Queueing never moves the hard deadline, and a call that leaves the queue gets exactly the idle deadline that's given above. `advance` and `receive` end every call whose deadline has come, though a call that `receive` starts with no idle time left waits for the next of them. Only `cancel`, `disconnect` or a last reply ends one sooner.
+- Each call gets the outcome that fits how it ended. It's reported as timed out exactly if `advance` or `receive` finds that its deadline has come, and calls that are due together end in the order of their deadlines, and then oldest first.
+- A call with a number that you cancel, or that times out, sends exactly one cancel. A queued one sends nothing. Requests, progress and last replies are sent once, with the right number and an unchanged payload. Messages and events come out oldest first, and none is lost, except that `disconnect` drops the unsent messages.
+- Requests are sent in the order that their calls were made, and no call is queued while a number is free. A freed number goes at once to the oldest queued call that isn't due, and only then is there a `:started` event.
+- Each call's request is still queued, or has been sent once, or has been handed back once, and never two of those. It's handed back unchanged, just before the call's ending.
 - An answer, a failure or a report that's in time goes, unchanged, to the call that has its number.
 - `next_deadline` is exactly the earliest deadline of any waiting call. After `advance(now)` it's later than now, or none, so a loop that sleeps until then doesn't spin.
-- A new call never gets a number that's held, and only a last reply from the peer frees one. A call is refused only if every number is held or the connection has ended.
-- Each call gets exactly the number that the rule above gives, and a freed number is never used again ahead of one that was freed before it. While the range has a number that was never used, a freed number rests until at least 1,023 others have been freed after it.
+- A new call never gets a number that's held, and only a last reply from the peer frees one. A call is refused exactly if every number is held and the queue is at or over its limit, or the connection has ended. Changing the limit changes no call.
+- Each call gets exactly the number that the rules above give, and keeps it while it waits. A freed number is never used again ahead of one that was freed before it. While the range has a number that was never used, a freed number rests until at least 1,023 others have been freed after it.
 - While connected, `receive` fails exactly if a request's number is out of range or has an open job, or a reply's number isn't held. The `Violation` says which, and has that number. A resting number isn't held, and a reply with one reaches no call and extends no deadline.
 - A job is reported as unwanted once, if the peer cancels it or you disconnect while it's still wanted, and at no other time. After `disconnect`, no job is open, nothing is sent and messages change nothing.
 - Canceling a call that has ended, or replying to a job that you've finished, changes nothing, even once its number has been reused.
@@ -109,6 +153,7 @@ Of one Endpoint, whatever you and the peer do:
 
 And of two Endpoints, whatever their users do and however late messages arrive (proved.stet). Either end may disconnect at any point while the other carries on, and what it had sent may or may not arrive:
 - You never get another call's answer. Each answer, failure and report that a call gets was given for that call's own job, and each job has its own call's request.
+- The peer never gets a job for a call whose request was handed back.
 - A late cancel never reaches the next job with its number. While an end is connected, it's only told that a job is unwanted if that job's own call has ended. A call only ends as canceled if you canceled it or the peer stopped its job.
 - A number is held while a reply with it could still arrive, so it's never reused too soon. Until one end disconnects, it's held for no longer than that, so none leaks.
 - Neither ever reports a violation.
@@ -118,13 +163,13 @@ And of two Endpoints, whatever their users do and however late messages arrive (
 - It doesn't say that a message ever arrives, or that the peer ever finishes a job.
 - Nothing checks that you give each Endpoint a different id.
 - The proofs are checked with Int for each payload, which the package only passes on. They rely on the claims of std, such as those of its SortedMap.
-- Two panics are allowed: the counters of calls and jobs stop at 2^56, and std's SortedMap at 2^48 entries, which is more than any range has numbers. Running out of memory isn't covered.
+- Two panics are allowed: the counters of calls and jobs stop at 2^56, and std's SortedMap at 2^48 entries, which would take petabytes of memory. Running out of memory isn't covered.
 
 ## What's only tested
 - The JSON and the bytes of each message.
 - Payloads that can't be copied.
-- That calls with equal deadlines end in the order that they were made.
-- That memory doesn't grow with the number of calls that have been made.
-- Speed: a million calls open at once take about 3.5 microseconds a call for both ends together. The same test disconnects with that many open.
+- That the three counts agree with what has happened to each call. It's proved that they count what the Endpoint keeps, and are 0 after a disconnect.
+- That memory doesn't grow with the number of calls that have been made. That it doesn't grow with the queue's limit was only measured.
+- Speed: a million calls open at once take about 3 microseconds a call for both ends together. The same test disconnects with that many open. Another queues a million, which take about as long to cancel, time out or answer.
 
-The tests also compare an Endpoint with a plain model, under a peer that may send anything, before and after a disconnect. And they run two Endpoints that call each other at once, including after one has disconnected. In ranges of about 1,024 numbers and of billions, they check each call's number while the peer repeats every kind of reply.
+The tests also compare an Endpoint with a plain model, under a peer that may send anything and a limit that keeps changing, before and after a disconnect. And they run two Endpoints that call each other at once, with and without queues, including after one has disconnected. In ranges of about 1,024 numbers and of billions, they check each call's number while the peer repeats every kind of reply.
