@@ -740,21 +740,15 @@ pub fn Endpoint.receive(
 
   if not @is_connected { return }
   @advance(now)
-  prove every call: Call {
-    identical(@outgoing.queued_at(call, now), (old @outgoing).queued_at(call, now))
-  }
 
   prove every number: Number { @holds(number) == (old self).holds(number) }
-  prove identical(@incoming, old @incoming) and @range() == (old self).range() and @is_connected
   prove every number: Number { @call_on(number) == (old self).wait_at(number, now)?.call }
   prove every call: Call {
     not @is_waiting(call) or @outgoing.agrees_on(call, old @outgoing)
   }
 
   prove @outgoing.next_in_line(now) == (old @outgoing).next_in_line(now)
-  prove every number: Number { @wait_at(number, now) == @outgoing.wait_on(number) }
   prove identical(events, @events.items() + @events_for(message, now))
-  prove @keeps_deadlines_of(old self)
   spec advanced = self
   match take message {
     :request(number, request) => @receive_request(number, request)
@@ -769,15 +763,12 @@ pub fn Endpoint.receive(
     if @is_waiting(call) { advanced.is_waiting(call) }
   }
 
+  // Neither timing calls out nor the message itself moves a hard deadline.
   prove @keeps_deadlines_of(advanced)
   prove @keeps_deadlines_of(old self)
+
   prove if started is none {
     identical(@events.items(), advanced.events.items() + advanced.events_for(old message, now))
-  }
-
-  prove if started is some(call) {
-    identical((old @outgoing).queued(call), advanced.outgoing.queued(call))
-      and @wait_of(call) == advanced.outgoing.queued(call)?.started(call, now)
   }
 }
 

@@ -164,20 +164,15 @@ fn call(edit here: Side, peer: Side, request: Int, timeouts: Timeouts, now: Mono
 
   made = try_call(edit here.end, request, timeouts, now) else return
   here.calls.push(Made { call: made, request })
-  prove made.serial == (old here).calls.size
   prove keeps_record(here)
   proof stays_true(old here, here, peer)
   prove is_told_truth(here, peer)
   given = here.end.number_of(made) else {
     prove here.in_flight() == (old here).in_flight()
-    prove every number: Number { is_accounted_for(here, peer, number) }
-    prove every number: Number { is_accounted_for(peer, here, number) }
-    prove requests_match(here, peer)
     prove jobs_match(here, peer)
     return
   }
 
-  prove is_accounted_for(old here, peer, given)
   prove not reply_could_arrive(old here, peer, given)
   proof only_requests_count(old here, here, [], [:request(given, request)])
   prove every message in (old here).in_flight() {
@@ -188,17 +183,9 @@ fn call(edit here: Side, peer: Side, request: Int, timeouts: Timeouts, now: Mono
     not (message is :request(number, _) and number == given)
   }
 
-  prove every message in peer.in_flight() { not message.is_reply_to(given) }
-  prove every number: Number { is_accounted_for(here, peer, number) }
-  prove every number: Number { is_accounted_for(peer, here, number) }
   prove requests_match(here, peer)
-  prove requests_match(peer, here)
   prove jobs_match(here, peer)
-  prove jobs_match(peer, here)
   prove replies_match(here, peer)
-  prove replies_match(peer, here)
-  prove cancels_match(here, peer)
-  prove cancels_match(peer, here)
 }
 
 // Its claims spare the proof of `call` from looking inside the endpoint.

@@ -190,14 +190,6 @@ proof fn stays_true(before: Side, after: Side, peer: Side) {
       after.call_for(job) == call and call.serial < before.calls.size
     }
   }
-
-  prove every event: Told {
-    if is_true(event, before, peer) { is_true(event, after, peer) }
-  }
-
-  prove every event: Told {
-    if is_true(event, peer, before) { is_true(event, peer, after) }
-  }
 }
 
 // The calls that were due have all ended, and those that were queued were never sent.
@@ -215,12 +207,6 @@ proof fn endings_are_true(
   }
 
   claim every event in before.end.endings_at(now, outcome) { is_true(event, after, peer) }
-
-  prove every call: Call {
-    if before.end.is_queued(call) {
-      every sent in before.end.sent_calls() { sent.0 != call }
-    }
-  }
 }
 
 spec fn Side.all_requests(self) -> [Sent] {
