@@ -189,6 +189,16 @@ test "a burst of 10,000 calls gets through 255 numbers, to a peer with no queue"
   expect answered == 10_000 and started == 9745
 }
 
+// The peer would take a cancel that came after the request for the new call's.
+test "if a call's answer is late, its cancel is sent before the next request with its number" {
+  var endpoint = queueing()
+  a = ask(edit endpoint, "A")
+  b = ask(edit endpoint, "B")
+  endpoint.receive(:answer(1, 42), start + 5s)
+  expect events_of(edit endpoint) == [:ended(a, :timed_out), :started(b, 1)]
+  expect messages_of(edit endpoint) == [:request(1, "A"), :cancel(1), :request(1, "B")]
+}
+
 test "a queued call with no time left is handed back at the next advance" {
   var endpoint = queueing()
   _ = ask(edit endpoint, "A")
