@@ -14,6 +14,8 @@ There are none.
 8. While the range has numbers that were never used, a freed number rests until at least 1,023 others have been freed after it.
 9. Queued calls start in the order that I made them, and none is queued while a number is free.
 10. A queued call's request is either sent once or handed back once, and never both.
+11. A call that's still queued when its queue timeout runs out never starts, and its request is handed back once.
+12. A queue timeout never ends a call that has a number.
 
 ## Other rules
 - The connection delivers each message once and in order, or breaks.
@@ -24,7 +26,9 @@ There are none.
 - A call that's refused has no outcome, and sends nothing. Its request isn't handed back.
 - A cancel for a number with no job is ignored, and so is a second cancel for the same job.
 - Calls that are overdue together time out in the order of their deadlines, and then in the order that they were made.
-- A timeout of zero or less is accepted. The request is sent, and the call times out at the next `advance` or `receive`. If the call is queued, an idle timeout like that only counts once it starts, and a total like that ends it in the queue.
+- A timeout of zero or less is accepted. The request is sent, and the call times out at the next `advance` or `receive`. If the call is queued, an idle timeout like that only counts once it starts, and a total or a queue timeout like that ends it in the queue.
+- A queued call's deadline is the earlier of its hard deadline and the end of its queue timeout. So a queue timeout that's longer than the total doesn't keep a call past its hard deadline (rule 3).
+- Each step goes by the time that it's given, even one that's earlier than the last. So a reply that's given with a time before a queued call's deadline can start it, even if its queue timeout is zero (rule 4).
 - Progress never brings a deadline closer, even if it's given with an earlier time than the last.
 - Only `advance` and `receive` time calls out. An overdue call that nothing has timed out yet can still end as canceled or disconnected, and keeps its place in the queue.
 - A request counts as sent once its call has a number. If a disconnect drops it before it's taken, it isn't handed back.
