@@ -90,6 +90,7 @@ pub unique type Endpoint<Request: Owned, Answer: Owned, Progress: Owned, Failure
   pub readonly id: Uuid,
   pub readonly is_connected: Bool,
   pub readonly queue_limit: Size,
+  pub readonly queue_timeout: Duration?,
   outgoing: Outgoing<Request>,
   incoming: Incoming,
   outbox: Deque<Message<Request, Answer, Progress, Failure>>,
@@ -257,6 +258,7 @@ pub fn Endpoint.new(range: NumberRange, id: Uuid) -> Endpoint<Request, Answer, P
     id,
     is_connected: true,
     queue_limit: 0,
+    queue_timeout: none,
     outgoing: Outgoing(range, id),
     incoming: Incoming(),
     outbox: Deque(),
@@ -276,6 +278,15 @@ pub fn Endpoint.set_queue_limit(edit self, limit: Size) {
   claim @queue_limit == limit
 
   @queue_limit = limit
+}
+
+// Sets how long a call may stay queued, counted from when it's made. It starts as none, which lets
+// a call wait until its hard deadline. A change only applies to calls that are made after it.
+pub fn Endpoint.set_queue_timeout(edit self, timeout: Duration?) {
+  claim never panics
+  claim @queue_timeout == timeout
+
+  @queue_timeout = timeout
 }
 
 // Returns the next message to send. Send them all, in this order.
@@ -445,7 +456,10 @@ pub fn Endpoint.call(
   }
 
   claim if succeeds and not (old self).has_free_number() {
-    identical(@outgoing.queued(result), some(Queued { request: old request, timeouts, made: now }))
+    identical(
+      @outgoing.queued(result),
+      some(Queued { request: old request, timeouts, queue_timeout: @queue_timeout, made: now }),
+    )
       and @outgoing.differs_only_in_queue(result, old @outgoing)
       and identical(@outbox.items(), (old @outbox).items())
       and @sent == old @sent
@@ -477,7 +491,7 @@ pub fn Endpoint.call(
     @sent = proof_only(@sent + [(started, number)])
     started
   } else {
-    @outgoing.enqueue(Queued { request, timeouts, made: now })
+    @outgoing.enqueue(Queued { request, timeouts, queue_timeout: @queue_timeout, made: now })
   }
 
   @made = proof_only(@made + [call])

@@ -39,13 +39,25 @@ pub fn Wait.extended(self, now: MonotonicTime) -> Wait {
 // An abandoned call has ended for its caller, but the peer may still reply to it.
 type Holder = waiting(Wait) | abandoned
 
-// A call that has no number yet.
-pub data Queued<Request: Owned> { request: Request, timeouts: Timeouts, made: MonotonicTime }
+// A call that has no number yet. It keeps the queue timeout that was set when it was made.
+pub data Queued<Request: Owned> {
+  request: Request,
+  timeouts: Timeouts,
+  queue_timeout: Duration?,
+  made: MonotonicTime,
+}
 
-// Its idle timeout hasn't started, so its only deadline is the hard one.
+// Its idle timeout hasn't started, so it waits until its queue timeout runs out, or until its hard
+// deadline if that comes first.
 pub fn Queued.wait(self, call: Call) -> Wait {
   hard_deadline = @made + @timeouts.total
-  Wait { call, idle: @timeouts.idle, deadline: hard_deadline, hard_deadline }
+  deadline = if @queue_timeout is some(timeout) {
+    min(@made + timeout, hard_deadline)
+  } else {
+    hard_deadline
+  }
+
+  Wait { call, idle: @timeouts.idle, deadline, hard_deadline }
 }
 
 // Returns its wait once it gets a number. The idle timeout never counts from before it was made.
@@ -344,7 +356,7 @@ pub fn Outgoing.start_queued(edit self, now: MonotonicTime) -> (Call, Number, Re
   wait = queued.started(call, now)
   @held[number] = :waiting(wait)
   @numbers[call.serial] = number
-  _ = @by_deadline.remove((wait.hard_deadline, call.serial))
+  _ = @by_deadline.remove((queued.wait(call).deadline, call.serial))
   _ = @by_deadline.put((wait.deadline, call.serial), ())
   (call, number, take queued.request)
 }

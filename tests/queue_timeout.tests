@@ -1,0 +1,117 @@
+// A queue timeout limits how long a call waits for a number.
+import awaiting { Call, Timeouts }
+import ./helpers { TestEndpoint, endpoint_with, events_of, messages_of, start }
+
+const usual = Timeouts { idle: 30s, total: 1m }
+
+// Returns an endpoint and its call A, which has the only number. A's request has been taken.
+fn busy_endpoint(queue_timeout: Duration? = 10s) -> (TestEndpoint, Call) {
+  var endpoint = endpoint_with(1)
+  endpoint.set_queue_limit(5)
+  expect endpoint.queue_timeout is none
+  endpoint.set_queue_timeout(queue_timeout)
+  expect endpoint.queue_timeout == queue_timeout
+  a = endpoint.call("A", usual, start)
+  expect messages_of(edit endpoint) == [:request(1, "A")]
+  (endpoint, a)
+}
+
+test "a call times out in the queue once it has waited that long" {
+  var (endpoint, a) = busy_endpoint()
+  b = endpoint.call("B", usual, start)
+  c = endpoint.call("C", usual, start + 4s)
+  expect endpoint.next_deadline() == start + 10s
+  endpoint.advance(start + each(9s, 10s - 1us))
+  expect events_of(edit endpoint).is_empty()
+
+  endpoint.advance(start + 10s)
+  expect events_of(edit endpoint) == [:handed_back(b, "B"), :ended(b, :timed_out)]
+  expect messages_of(edit endpoint).is_empty()
+  expect endpoint.is_waiting(a) and endpoint.is_queued(c)
+  expect endpoint.next_deadline() == start + 14s
+}
+
+test "a queue timeout no longer counts once its call has started" {
+  var (endpoint, a) = busy_endpoint()
+  b = endpoint.call("B", usual, start)
+  endpoint.receive(:answer(1, 1), start + 8s)
+  expect events_of(edit endpoint) == [:ended(a, :answered(1)), :started(b, 1)]
+  expect messages_of(edit endpoint) == [:request(1, "B")]
+  expect endpoint.next_deadline() == start + 38s
+
+  endpoint.advance(start + 10s)
+  expect events_of(edit endpoint).is_empty() and messages_of(edit endpoint).is_empty()
+  endpoint.receive(:answer(1, 2), start + 20s)
+  expect events_of(edit endpoint) == [:ended(b, :answered(2))]
+  expect endpoint.next_deadline() is none
+}
+
+test "a queue timeout wins a tie with the reply that would have started its call" {
+  var (endpoint, a) = busy_endpoint()
+  b = endpoint.call("B", usual, start)
+  c = endpoint.call("C", usual, start + 1s)
+  endpoint.receive(:answer(1, 42), start + 10s)
+  expect events_of(edit endpoint)
+    == [:handed_back(b, "B"), :ended(b, :timed_out), :ended(a, :answered(42)), :started(c, 1)]
+  expect messages_of(edit endpoint) == [:request(1, "C")]
+}
+
+test "a call keeps the queue timeout that was set when it was made" {
+  var (endpoint, _) = busy_endpoint()
+  b = endpoint.call("B", usual, start)
+  endpoint.set_queue_timeout(3s)
+  c = endpoint.call("C", usual, start)
+  endpoint.set_queue_timeout(none)
+  expect endpoint.queue_timeout is none
+  d = endpoint.call("D", usual, start)
+  expect endpoint.next_deadline() == start + 3s
+
+  endpoint.advance(start + 12s)
+  expect events_of(edit endpoint)
+    == [:handed_back(c, "C"), :ended(c, :timed_out), :handed_back(b, "B"), :ended(b, :timed_out)]
+  expect endpoint.is_queued(d) and endpoint.next_deadline() == start + 30s
+}
+
+test "with a queue timeout of zero or less, a call is queued until the next advance" {
+  timeout = each(0s, -1s)
+  var (endpoint, a) = busy_endpoint(timeout)
+  expect endpoint.next_deadline() == start + 30s
+  b = endpoint.call("B", usual, start)
+  expect endpoint.is_queued(b) and endpoint.next_deadline() == start + timeout
+
+  endpoint.advance(start)
+  expect events_of(edit endpoint) == [:handed_back(b, "B"), :ended(b, :timed_out)]
+  expect endpoint.is_waiting(a) and messages_of(edit endpoint).is_empty()
+}
+
+test "a disconnect ends calls by deadline, which may be a queue timeout's" {
+  var (endpoint, a) = busy_endpoint(none)
+  b = endpoint.call("B", usual, start)
+  endpoint.set_queue_timeout(10s)
+  c = endpoint.call("C", usual, start)
+  endpoint.disconnect()
+  expect events_of(edit endpoint) == [
+    :handed_back(c, "C"),
+    :ended(c, :disconnected),
+    :ended(a, :disconnected),
+    :handed_back(b, "B"),
+    :ended(b, :disconnected),
+  ]
+}
+
+// The longest of these would run past the end of time.
+test "a queue timeout never keeps a call past its hard deadline" {
+  var (endpoint, _) = busy_endpoint(each(5s, 10s, Duration.from_seconds(Int.max_value())))
+  b = endpoint.call("B", Timeouts { ..usual, total: 5s }, start)
+  expect endpoint.next_deadline() == start + 5s
+  endpoint.advance(start + 5s)
+  expect events_of(edit endpoint) == [:handed_back(b, "B"), :ended(b, :timed_out)]
+}
+
+test "a reply that's given with a time before the deadline starts the call" {
+  var (endpoint, a) = busy_endpoint(0s)
+  b = endpoint.call("B", usual, start + 8s)
+  endpoint.receive(:answer(1, 42), start + 6s)
+  expect events_of(edit endpoint) == [:ended(a, :answered(42)), :started(b, 1)]
+  expect endpoint.next_deadline() == start + 38s
+}
