@@ -26,6 +26,8 @@ type Step =
   | peer_rejects(Small)
   | peer_stops(Small)
   | set_limit(Small)
+  // This is one more than the seconds, so that a timeout can be negative.
+  | set_queue_timeout(Small?)
   | pass_second
   | go_back_second
   | advance
@@ -35,6 +37,7 @@ type Model {
   now: MonotonicTime = start,
   is_connected: Bool = true,
   limit: Size = 0,
+  queue_timeout: Duration? = none,
   calls: List<ModelCall> = [],
   jobs: List<ModelJob> = [],
   // The numbers that have been freed and not used again, oldest first.
@@ -49,6 +52,7 @@ type ModelCall {
   // This is none until the call starts.
   number: Number? = none,
   timeouts: Timeouts,
+  queue_timeout: Duration?,
   made: MonotonicTime,
   last_heard: MonotonicTime,
   has_ended: Bool = false,
@@ -58,8 +62,10 @@ type ModelCall {
 type ModelJob { job: Job, is_canceled: Bool = false, is_finished: Bool = false }
 
 fn ModelCall.deadline(self) -> MonotonicTime {
-  hard_deadline = @made + @timeouts.total
-  if @number is none { hard_deadline } else { min(@last_heard + @timeouts.idle, hard_deadline) }
+  var deadlines: List<MonotonicTime> = [@made + @timeouts.total]
+  if @number is not none { deadlines.push(@last_heard + @timeouts.idle) }
+  if @number is none and @queue_timeout is some(timeout) { deadlines.push(@made + timeout) }
+  deadlines.sorted()[0]
 }
 
 fn ModelCall.is_queued(self) -> Bool { @number is none and not @has_ended }
@@ -207,7 +213,15 @@ fn Trial.call(edit self, timeouts: Timeouts) {
       and @model.find_call(number) is none
   }
 
-  @model.calls.push(ModelCall { call, request, timeouts, made: now, last_heard: now })
+  @model.calls.push(ModelCall {
+    call,
+    request,
+    timeouts,
+    queue_timeout: @model.queue_timeout,
+    made: now,
+    last_heard: now,
+  })
+
   if not is_full { _ = @model.start(@model.calls.size - 1) }
 }
 
@@ -264,6 +278,11 @@ fn Trial.take_step(edit self, step: Step) {
       @endpoint.set_queue_limit(limit)
       @model.limit = limit
     }
+    :set_queue_timeout(small) => {
+      timeout = small.map(seconds => 1s * seconds - 1s)
+      @endpoint.set_queue_timeout(timeout)
+      @model.queue_timeout = timeout
+    }
     :pass_second => @model.now += 1s
     :go_back_second => @model.now -= 1s
     :advance => {
@@ -280,6 +299,7 @@ fn Trial.compare_output(edit self) {
 
 fn Trial.compare_state(self) {
   expect @endpoint.is_connected == @model.is_connected
+  expect @endpoint.queue_timeout == @model.queue_timeout
   expect @endpoint.counts() == @model.counts()
   expect @endpoint.next_deadline()
     == @model.waiting().first().map(at => @model.calls[at].deadline())
@@ -338,24 +358,35 @@ test "an endpoint agrees with the model while progress keeps coming" (seed: u64)
 // They seldom hold every number either.
 test "an endpoint agrees with the model while calls are queued" (seed: u64) {
   var rng = random.new(seed)
+  run([Step.set_limit(4)] + List.filled_by(150, _ => random_queueing_step(edit rng)))
+}
+
+test "an endpoint agrees with the model while the queue timeout keeps changing" (seed: u64) {
+  var rng = random.new(seed)
   run(
-    [Step.set_limit(4)] + List.filled_by(150, _ => {
-      small = random_small(edit rng)
-      match rng.below(24) {
-        0..=7 => Step.call(small, random_small(edit rng))
-        8..=9 => Step.cancel(small)
-        10..=11 => Step.peer_reports(small)
-        12..=13 => Step.peer_answers(small)
-        14 => Step.peer_rejects(small)
-        15 => Step.peer_stops(small)
-        16 => Step.set_limit(small)
-        17 => Step.advance
-        18 => Step.go_back_second
-        19 => Step.peer_requests(small)
-        else => Step.pass_second
-      }
+    [Step.set_limit(4)] + List.filled_by(150, _ => match rng.below(32) {
+      0 => Step.set_queue_timeout(none)
+      1..=4 => Step.set_queue_timeout(random_small(edit rng))
+      else => random_queueing_step(edit rng)
     })
   )
+}
+
+fn random_queueing_step(edit rng: random.Rng) -> Step {
+  small = random_small(edit rng)
+  match rng.below(24) {
+    0..=7 => Step.call(small, random_small(edit rng))
+    8..=9 => Step.cancel(small)
+    10..=11 => Step.peer_reports(small)
+    12..=13 => Step.peer_answers(small)
+    14 => Step.peer_rejects(small)
+    15 => Step.peer_stops(small)
+    16 => Step.set_limit(small)
+    17 => Step.advance
+    18 => Step.go_back_second
+    19 => Step.peer_requests(small)
+    else => Step.pass_second
+  }
 }
 
 fn random_small(edit rng: random.Rng) -> Small {

@@ -11,9 +11,14 @@ const timeouts = Timeouts { idle: 2s, total: 5s }
 type Made {
   call: Call,
   at: MonotonicTime,
+  queue_timeout: Duration?,
   endings: Int = 0,
   was_abandoned: Bool = false,
   was_handed_back: Bool = false,
+}
+
+fn Made.has_outwaited_queue(self, now: MonotonicTime) -> Bool {
+  @queue_timeout is some(timeout) and now - @at >= timeout
 }
 
 type Work { job: Job, request: Int, is_finished: Bool = false }
@@ -34,6 +39,7 @@ type Pick = u8 where it <= 2
 type Action =
   | call
   | set_limit(Pick)
+  | set_queue_timeout(seconds: Pick?)
   | cancel(Pick)
   | report(Pick)
   | answer(Pick)
@@ -65,9 +71,10 @@ fn Side.act(edit self, edit peer: Side, action: Action, now: MonotonicTime) {
       call = @endpoint.call(@made.size, timeouts, now)
       expect @endpoint.is_queued(call)
         or (@endpoint.number_of(call) is some(number) and not peer.may_reply_to(number))
-      @made.push(Made { call, at: now })
+      @made.push(Made { call, at: now, queue_timeout: @endpoint.queue_timeout })
     }
     :set_limit(limit) => @endpoint.set_queue_limit(limit)
+    :set_queue_timeout(pick) => @endpoint.set_queue_timeout(pick.map(seconds => 1s * seconds))
     :cancel(pick) => if edit @made.get(@made.size - 1 - pick) is some(made) {
       if @endpoint.cancel(made.call) { made.was_abandoned = true }
     }
@@ -100,8 +107,10 @@ fn Side.handle_events(edit self, peer: Side, now: MonotonicTime) {
         work = @work.first_where(work => work.job == job) else panic("it was never requested")
         expect peer.made[work.request].was_abandoned or not @endpoint.is_connected
       }
-      :started(call, number) =>
+      :started(call, number) => {
         expect @endpoint.number_of(call) == number and not peer.may_reply_to(number)
+        expect @made.any(made => made.call == call and not made.has_outwaited_queue(now))
+      }
       :handed_back(call, request) => {
         edit made = @made[request]
         expect made.call == call and made.endings == 0 and not made.was_handed_back
@@ -120,7 +129,9 @@ fn Side.handle_events(edit self, peer: Side, now: MonotonicTime) {
           :answered(quoted) | :failed(quoted) =>
             expect quoted == request and now < made.at + timeouts.total
           :timed_out => {
+            // A queue timeout only ends a call that never had a number.
             expect now >= made.at + timeouts.idle
+              or (made.was_handed_back and made.has_outwaited_queue(now))
             made.was_abandoned = true
           }
           :canceled => {}
@@ -248,7 +259,7 @@ test "the same holds if one end disconnects from a busy connection" (seed: u64) 
 fn random_step(edit rng: random.Rng) -> Step {
   if rng.below(12) == 0 { return :pass_second }
   pick = Pick.of(u8(rng.below(3))) else panic("it's below 3")
-  action: Action = match rng.below(17) {
+  action: Action = match rng.below(18) {
     0..=2 => :call
     3 => :cancel(pick)
     4..=6 => :report(pick)
@@ -257,6 +268,7 @@ fn random_step(edit rng: random.Rng) -> Step {
     9 => :stop(pick)
     10 => :advance
     11 => :set_limit(pick)
+    12 => :set_queue_timeout(if rng.below(2) == 0 { none } else { some(pick) })
     else => :receive
   }
 
