@@ -7,8 +7,11 @@ type End = Endpoint<Int, Int, Int, Int>
 
 const at_once = 1_000_000
 
+// Which limit ends the calls that time out in the queue.
+type Limit = total | queue_timeout
+
 // The calls are queued behind an abandoned one, which holds the only number.
-fn fill(now: MonotonicTime) -> (End, List<Call>) {
+fn fill(now: MonotonicTime, limit: Limit) -> (End, List<Call>) {
   var caller = End.new(NumberRange { first: 1, last: 1 }, uuid.v4(Random.bytes(16)))
   caller.set_queue_limit(at_once)
   caller.cancel(caller.call(-1, Timeouts { idle: 1m, total: 1m }, now))
@@ -18,7 +21,9 @@ fn fill(now: MonotonicTime) -> (End, List<Call>) {
   calls = List.filled_by(at_once, request => {
     // One call in four is due after 10 seconds. The deadlines are scattered, which is the slow
     // case.
-    total = (if request % 4 == 1 { 10s } else { 1m }) + 1us * scattered(request)
+    wait = (if request % 4 == 1 { 10s } else { 1m }) + 1us * scattered(request)
+    if limit is :queue_timeout { caller.set_queue_timeout(wait) }
+    total = if limit is :total { wait } else { 2m }
     caller.call(request, Timeouts { idle: 5s, total }, now)
   })
 
@@ -47,8 +52,8 @@ fn count_handed_back(edit caller: End, calls: [Call], outcome: Str) -> Int {
 }
 
 // A quarter are canceled from all over the queue, a quarter time out, and the rest are answered.
-fn drain(start: MonotonicTime) {
-  var (caller, calls) = fill(start)
+fn drain(start: MonotonicTime, limit: Limit) {
+  var (caller, calls) = fill(start, limit)
   for at in 0..at_once {
     if scattered(at) % 4 == 0 { caller.cancel(calls[scattered(at)]) }
   }
@@ -72,15 +77,17 @@ fn drain(start: MonotonicTime) {
   if caller.counts() != Counts { queued: 0, numbered: 0, abandoned: 0 } { panic("a call was left") }
 }
 
-fn disconnect_while_full(now: MonotonicTime) {
-  var (caller, calls) = fill(now)
+fn disconnect_while_full(now: MonotonicTime, limit: Limit) {
+  var (caller, calls) = fill(now, limit)
   caller.disconnect()
   if count_handed_back(edit caller, calls, "disconnected") != at_once { panic("a call was left") }
 }
 
 fn main() {
-  start = Clock.monotonic()
-  drain(start)
-  Console.print("{at_once} queued calls took {Clock.monotonic() - start}")
-  disconnect_while_full(start)
+  for limit in Limit.all {
+    start = Clock.monotonic()
+    drain(start, limit)
+    Console.print("{at_once} queued calls with a {limit.name} took {Clock.monotonic() - start}")
+    disconnect_while_full(start, limit)
+  }
 }

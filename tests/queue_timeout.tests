@@ -1,5 +1,5 @@
 // A queue timeout limits how long a call waits for a number.
-import awaiting { Call, Timeouts }
+import awaiting { Call, Number, Timeouts }
 import ./helpers { TestEndpoint, endpoint_with, events_of, messages_of, start }
 
 const usual = Timeouts { idle: 30s, total: 1m }
@@ -114,4 +114,63 @@ test "a reply that's given with a time before the deadline starts the call" {
   endpoint.receive(:answer(1, 42), start + 6s)
   expect events_of(edit endpoint) == [:ended(a, :answered(42)), :started(b, 1)]
   expect endpoint.next_deadline() == start + 38s
+}
+
+type Tally { answered: Int = 0, handed_back: Int = 0, timed_out: Int = 0, cancels: Int = 0 }
+
+// Makes 300 calls a second through 255 numbers, to a peer whose jobs take a second, and goes on
+// until they have all ended.
+fn overload(queue_timeout: Duration?, length: Duration) -> Tally {
+  var endpoint = endpoint_with(255), tally = Tally {}, now = start
+  var answers = Deque<(MonotonicTime, Number)>()
+  endpoint.set_queue_limit(10_000)
+  endpoint.set_queue_timeout(queue_timeout)
+
+  while now < start + length or endpoint.next_deadline() is not none {
+    endpoint.advance(now)
+    while answers.first() is some((due, number)) and due <= now {
+      endpoint.receive(:answer(number, 42), now)
+      _ = answers.pop_front()
+    }
+
+    if now < start + length {
+      for _ in 0..3 {
+        _ = endpoint.call("work", Timeouts { idle: 5s, total: 10s }, now)
+      }
+    }
+
+    for message in messages_of(edit endpoint) {
+      match message {
+        :request(number, _) => answers.push_back((now + 1s, number))
+        :cancel(_) => tally.cancels += 1
+        else => panic("the peer made no calls")
+      }
+    }
+
+    for event in events_of(edit endpoint) {
+      match event {
+        :started(_, _) => {}
+        :handed_back(_, _) => tally.handed_back += 1
+        :ended(_, :answered(_)) => tally.answered += 1
+        :ended(_, :timed_out) => tally.timed_out += 1
+        else => panic("a call can only be answered or time out")
+      }
+    }
+
+    now += 10ms
+  }
+
+  tally
+}
+
+test "under overload, some calls give up in the queue and all the rest are answered" {
+  tally = overload(2s, 3m)
+  expect tally.answered > 45_000
+  rest = 54_000 - tally.answered
+  expect tally == Tally { answered: tally.answered, handed_back: rest, timed_out: rest, cancels: 0 }
+}
+
+// README.md says that this is when a queue timeout helps.
+test "with no queue timeout, calls under overload stop being answered after about a minute" {
+  expect overload(none, 3m).answered == overload(none, 70s).answered
 }
