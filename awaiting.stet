@@ -458,7 +458,12 @@ pub fn Endpoint.call(
   claim if succeeds and not (old self).has_free_number() {
     identical(
       @outgoing.queued(result),
-      some(Queued { request: old request, timeouts, queue_timeout: @queue_timeout, made: now }),
+      some(Queued {
+        request: old request,
+        timeouts,
+        longest_wait: @queue_timeout else timeouts.total,
+        made: now,
+      }),
     )
       and @outgoing.differs_only_in_queue(result, old @outgoing)
       and identical(@outbox.items(), (old @outbox).items())
@@ -491,7 +496,8 @@ pub fn Endpoint.call(
     @sent = proof_only(@sent + [(started, number)])
     started
   } else {
-    @outgoing.enqueue(Queued { request, timeouts, queue_timeout: @queue_timeout, made: now })
+    longest_wait = @queue_timeout else timeouts.total
+    @outgoing.enqueue(Queued { request, timeouts, longest_wait, made: now })
   }
 
   @made = proof_only(@made + [call])

@@ -39,11 +39,13 @@ pub fn Wait.extended(self, now: MonotonicTime) -> Wait {
 // An abandoned call has ended for its caller, but the peer may still reply to it.
 type Holder = waiting(Wait) | abandoned
 
-// A call that has no number yet. It keeps the queue timeout that was set when it was made.
+// A call that has no number yet.
 pub data Queued<Request: Owned> {
   request: Request,
   timeouts: Timeouts,
-  queue_timeout: Duration?,
+  // This is the queue timeout that was set when the call was made, or else its total. An optional
+  // would take twice the room, which slows a long queue.
+  longest_wait: Duration,
   made: MonotonicTime,
 }
 
@@ -51,12 +53,7 @@ pub data Queued<Request: Owned> {
 // deadline if that comes first.
 pub fn Queued.wait(self, call: Call) -> Wait {
   hard_deadline = @made + @timeouts.total
-  deadline = if @queue_timeout is some(timeout) {
-    min(@made + timeout, hard_deadline)
-  } else {
-    hard_deadline
-  }
-
+  deadline = min(@made + @longest_wait, hard_deadline)
   Wait { call, idle: @timeouts.idle, deadline, hard_deadline }
 }
 
