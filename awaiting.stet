@@ -180,8 +180,8 @@ pub unique type Endpoint<Request: Owned, Answer: Owned, Progress: Owned, Failure
   // leaves the queue, and so starts its idle timeout.
   claim every pub method { @keeps_deadlines_of(old self) }
 
-  // A call keeps its number for as long as it waits, and keeps its request for as long as it's
-  // queued.
+  // A call keeps its number for as long as it waits, and keeps its request and its queue timeout
+  // for as long as it's queued.
   claim every pub method {
     every call: Call {
       if (old self).number_of(call) is some(number) and @is_waiting(call) {
@@ -208,9 +208,10 @@ pub unique type Endpoint<Request: Owned, Answer: Owned, Progress: Owned, Failure
   claim every pub method except [call, receive] { @sent == old @sent }
   claim every pub method except [call, receive] { @resting() == (old self).resting() }
 
-  // Only the listed methods can change the limit, the connection, the jobs, the calls or the
+  // Only the listed methods can change the settings, the connection, the jobs, the calls or the
   // events.
   claim every pub method except [set_queue_limit] { @queue_limit == old @queue_limit }
+  claim every pub method except [set_queue_timeout] { @queue_timeout == old @queue_timeout }
   claim every pub method except [disconnect] { @is_connected == (old self).is_connected }
   claim every pub method except [answer, disconnect, receive, reject, stop] {
     identical(@incoming, (old self).incoming)
@@ -250,7 +251,7 @@ pub unique type Endpoint<Request: Owned, Answer: Owned, Progress: Owned, Failure
 pub fn Endpoint.new(range: NumberRange, id: Uuid) -> Endpoint<Request, Answer, Progress, Failure> {
   claim never panics
   claim result.is_connected and result.range() == range and result.id == id
-  claim result.queue_limit == 0
+  claim result.queue_limit == 0 and result.queue_timeout is none
   claim result.outbox.is_empty() and result.events.is_empty()
   claim every number: Number { not result.holds(number) and not result.owes(number) }
 
@@ -355,6 +356,9 @@ pub fn Endpoint.advance(edit self, now: MonotonicTime) {
   claim identical(@events.items(), (old self).events_at(now))
   claim identical(@outbox.items(), (old self).outbox_at(now))
 
+  // A call that has outstayed its queue timeout is handed back once, and can never start.
+  claim @has_handed_back_overdue(old self, now)
+
   // So a loop that sleeps until the next deadline never spins.
   claim if @next_deadline() is some(next) { next > now }
 
@@ -456,15 +460,11 @@ pub fn Endpoint.call(
   }
 
   claim if succeeds and not (old self).has_free_number() {
-    identical(
-      @outgoing.queued(result),
-      some(Queued {
-        request: old request,
-        timeouts,
-        longest_wait: @queue_timeout else timeouts.total,
-        made: now,
-      }),
-    )
+    @outgoing.queued(result) is some(queued)
+      and identical(queued.request, old request)
+      and queued.timeouts == timeouts
+      and queued.made == now
+      and queued.longest_wait == (@queue_timeout else timeouts.total)
       and @outgoing.differs_only_in_queue(result, old @outgoing)
       and identical(@outbox.items(), (old @outbox).items())
       and @sent == old @sent
@@ -480,13 +480,20 @@ pub fn Endpoint.call(
     }
   }
 
+  // The queue timeout only counts if the call is queued, and never outlasts its hard deadline.
   claim if succeeds {
     @wait_of(result) is some(wait)
       and wait.idle == timeouts.idle
       and wait.hard_deadline == now + timeouts.total
       and wait.deadline
         == now
-          + if @is_queued(result) { timeouts.total } else { min(timeouts.idle, timeouts.total) }
+          + if not @is_queued(result) {
+            min(timeouts.idle, timeouts.total)
+          } else if @queue_timeout is some(timeout) {
+            min(timeout, timeouts.total)
+          } else {
+            timeouts.total
+          }
   }
 
   if not @is_connected { fail :disconnected }
@@ -697,7 +704,11 @@ pub fn Endpoint.receive(
     )
   }
 
-  // Its idle timeout starts now, or when it was made if that's later.
+  // No message starts a call that has outstayed its queue timeout.
+  claim @has_handed_back_overdue(old self, now)
+
+  // Its idle timeout starts now, or when it was made if that's later, and its queue timeout no
+  // longer counts.
   claim if started is some(call) and (old @outgoing).queued(call) is some(queued) {
     @wait_of(call) is some(wait)
       and wait.idle == queued.timeouts.idle
@@ -1012,6 +1023,20 @@ spec fn Endpoint.keeps_deadlines_of(
       (has_started or before.deadline <= after.deadline)
         and after.deadline <= after.hard_deadline
         and after.hard_deadline == before.hard_deadline
+    }
+  }
+}
+
+// Whether each queued call whose queue timeout had run out by now has ended, with its request
+// handed back once and never sent.
+spec fn Endpoint.has_handed_back_overdue(
+  self,
+  earlier: Endpoint<Request, Answer, Progress, Failure>,
+  now: MonotonicTime,
+) -> Bool {
+  every call: Call {
+    if earlier.outgoing.queued(call) is some(queued) and now - queued.made >= queued.longest_wait {
+      not @is_waiting(call) and @sendings(call) == 0 and @hand_backs(call) == 1
     }
   }
 }

@@ -57,6 +57,10 @@ pub fn Queued.wait(self, call: Call) -> Wait {
   Wait { call, idle: @timeouts.idle, deadline, hard_deadline }
 }
 
+spec fn Queued.is_in_time(self, now: MonotonicTime) -> Bool {
+  now < @made + @timeouts.total and now < @made + @longest_wait
+}
+
 // Returns its wait once it gets a number. The idle timeout never counts from before it was made.
 pub fn Queued.started(self, call: Call, now: MonotonicTime) -> Wait {
   wait = @wait(call)
@@ -169,11 +173,7 @@ pub spec fn Outgoing.queued(self, call: Call) -> Queued<Request>? {
 
 // What's kept of a queued call, unless it's overdue by now.
 pub spec fn Outgoing.queued_at(self, call: Call, now: MonotonicTime) -> Queued<Request>? {
-  if @queued(call) is some(queued) and now < queued.made + queued.timeouts.total {
-    queued
-  } else {
-    none
-  }
+  if @queued(call) is some(queued) and queued.is_in_time(now) { queued } else { none }
 }
 
 // The oldest queued call that isn't overdue by now.
@@ -185,8 +185,7 @@ pub spec fn Outgoing.next_in_line(self, now: MonotonicTime) -> Call? {
     if @queued_at(call, now) is not none { result is some(first) and first.serial <= call.serial }
   }
 
-  entry =
-    try @queue.entries().first_where(entry => now < entry.value.made + entry.value.timeouts.total)
+  entry = try @queue.entries().first_where(entry => entry.value.is_in_time(now))
   @call_with(entry.key)
 }
 

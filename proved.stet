@@ -31,6 +31,7 @@ pub type Reply = progress(Int) | answer(Int) | failure(Int) | stopped
 pub type Action =
   | call(Int, Timeouts, MonotonicTime)
   | set_queue_limit(Size)
+  | set_queue_timeout(Duration?)
   | cancel(Call)
   | reply(Job, Reply)
   | send
@@ -146,6 +147,7 @@ fn act(edit here: Side, edit peer: Side, action: Action) {
   match action {
     :call(request, timeouts, now) => call(edit here, peer, request, timeouts, now)
     :set_queue_limit(limit) => set_queue_limit(edit here, peer, limit)
+    :set_queue_timeout(timeout) => set_queue_timeout(edit here, peer, timeout)
     :cancel(call) => cancel(edit here, peer, call)
     :reply(job, given) => reply(edit here, peer, job, given)
     :send => send(edit here, peer)
@@ -238,6 +240,15 @@ fn set_queue_limit(edit here: Side, peer: Side, limit: Size) {
   claim agree(here, peer)
 
   here.end.set_queue_limit(limit)
+}
+
+fn set_queue_timeout(edit here: Side, peer: Side, timeout: Duration?) {
+  proved require are_in_step(here, peer) and agree(here, peer)
+
+  claim are_in_step(here, peer)
+  claim agree(here, peer)
+
+  here.end.set_queue_timeout(timeout)
 }
 
 fn cancel(edit here: Side, peer: Side, call: Call) {
