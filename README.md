@@ -65,6 +65,7 @@ With a real connection, wait for a message or for `next_deadline()`, whichever c
 | `Endpoint.new(range, id)` | Makes one end of a connection. Each of its calls and jobs has that id as its `endpoint`. The id is never sent. |
 | `call(request, timeouts, now)` | Makes a call, and returns a `Call`, which can be a Map's key. It fails if every number is in use and the queue is full, or the connection has ended, which `can_call()` tells you first. |
 | `set_queue_limit(limit)` | Sets how many calls may be queued. It starts at 0. |
+| `set_queue_timeout(timeout)` | Sets how long a call may stay queued, or clears that if you pass `none`. It starts as none, and you can read it as `queue_timeout`. |
 | `cancel(call)` | Ends a call at once, and asks the peer to stop if the call was sent. |
 | `report(job, progress)` | Reports progress on a `Job`, which is one of the peer's calls. That restarts its idle timeout. |
 | `answer(job, answer)`, `reject(job, failure)`, `stop(job)` | Finish a job. If the peer's call is still waiting, it ends as answered, failed or canceled. |
@@ -110,11 +111,31 @@ fn main() {
 
 - **A queued call counts as waiting,** and keeps the same `Call` for life. It has no number, and nothing is sent for it. The peer needs no queue.
 - **When a last reply frees a number, the oldest queued call gets it** in the same `receive`. Its request is that step's last message, and `:started(call, number)` is its last event. A call that was never queued has no such event.
-- **The hard deadline counts from when you made the call,** and is a queued call's only deadline. The idle timeout starts at the time that you give with the reply that frees the number, or when the call was made, if that's later. Calls time out before a reply is taken in, so a queued call that's due never starts.
+- **The hard deadline counts from when you made the call,** and is a queued call's only deadline unless you set a queue timeout. The idle timeout starts at the time that you give with the reply that frees the number, or when the call was made, if that's later. Calls time out before a reply is taken in, so a queued call that's due never starts.
 - **A call that's canceled, times out or is disconnected in the queue gives you its request back,** in a `:handed_back(call, request)` event just before its `:ended`. The peer never saw it, so you can safely retry. A call that ever had a number isn't handed back.
 - **You can change the limit at any time.** Lowering it ends no call. While every number is held, new calls are refused with `:no_free_number` until fewer than the limit are queued.
 
 **Numbers don't rest while calls are queued,** since each is reused as soon as it's freed. So a repeated reply may go unnoticed, and be taken for the next call's.
+
+### Limiting how long a call stays queued
+A queue timeout helps when you make calls faster than the peer finishes them, for more than a short burst. Without one, the queue grows until calls leave it with too little of their total left. Each then takes up a number and the peer's time, and times out anyway. With one, some calls give up before they're sent, so that the rest can finish.
+
+```stet
+client.set_queue_limit(10_000)
+client.set_queue_timeout(2s)
+
+// This waits at most 2 seconds for a number, so if it starts, it has at least 8 left.
+call = client.call("hello", Timeouts { idle: 5s, total: 10s }, Clock.monotonic())
+```
+
+Say that you make 300 of those calls a second through 255 numbers, and each job takes a second. With no queue timeout, none is answered after about a minute. With this one, more than 45,000 of 54,000 are answered in three minutes, and the others are handed back.
+
+Choose one that leaves a job enough of the total. It doesn't make the peer any faster, and if it's too short, it ends calls in a burst that would have got through.
+
+- **It counts from when you made the call,** and `next_deadline()` includes it. A call that hasn't started by then has its request handed back and ends as timed out, and nothing is sent. The hard deadline still ends the call if that comes first.
+- **It only counts while the call is queued.** It does nothing to a call that has started, or that got a number at once.
+- **A call keeps the setting that was there when you made it.** So you can change it at any time, or clear it with `set_queue_timeout(none)`, and no queued call is touched.
+- **If it's zero or less,** a call is still queued, and times out at the next `advance` or `receive`.
 
 ## Which number a call gets
 A new call gets the lowest number that has never been used on this connection. But if there's none, or if 1,024 or more freed numbers are resting, it gets the one that was freed longest ago.
@@ -140,6 +161,8 @@ Of one Endpoint, whatever you and the peer do:
 - Each call gets the outcome that fits how it ended. It's reported as timed out exactly if `advance` or `receive` finds that its deadline has come, and calls that are due together end in the order of their deadlines, and then oldest first.
 - A call with a number that you cancel, or that times out, sends exactly one cancel. A queued one sends nothing. Requests, progress and last replies are sent once, with the right number and an unchanged payload. Messages and events come out oldest first, and none is lost, except that `disconnect` drops the unsent messages.
 - Requests are sent in the order that their calls were made, and no call is queued while a number is free. A freed number goes at once to the oldest queued call that isn't due, and only then is there a `:started` event.
+- A queued call's deadline is exactly the earlier of its hard deadline and the end of the queue timeout that was set when it was made. If `advance` or `receive` finds that its queue timeout has run out, it never starts, and its request is handed back once. Changing the setting changes no call.
+- A queue timeout never ends a call that has a number, whose deadlines don't depend on it.
 - Each call's request is still queued, or has been sent once, or has been handed back once, and never two of those. It's handed back unchanged, just before the call's ending.
 - An answer, a failure or a report that's in time goes, unchanged, to the call that has its number.
 - `next_deadline` is exactly the earliest deadline of any waiting call. After `advance(now)` it's later than now, or none, so a loop that sleeps until then doesn't spin.
@@ -169,7 +192,8 @@ And of two Endpoints, whatever their users do and however late messages arrive (
 - The JSON and the bytes of each message.
 - Payloads that can't be copied.
 - That the three counts agree with what has happened to each call. It's proved that they count what the Endpoint keeps, and are 0 after a disconnect.
+- That a queue timeout keeps calls being answered under overload, for the example above.
 - That memory doesn't grow with the number of calls that have been made. That it doesn't grow with the queue's limit was only measured.
-- Speed: a million calls open at once take about 3 microseconds a call for both ends together. The same test disconnects with that many open. Another queues a million, which take about as long to cancel, time out or answer.
+- Speed: a million calls open at once take about 3 microseconds a call for both ends together. The same test disconnects with that many open. Another queues a million, which take about as long to cancel, time out or answer, with or without queue timeouts.
 
-The tests also compare an Endpoint with a plain model, under a peer that may send anything and a limit that keeps changing, before and after a disconnect. And they run two Endpoints that call each other at once, with and without queues, including after one has disconnected. In ranges of about 1,024 numbers and of billions, they check each call's number while the peer repeats every kind of reply.
+The tests also compare an Endpoint with a plain model, under a peer that may send anything and a limit and a queue timeout that keep changing, before and after a disconnect. And they run two Endpoints that call each other at once, with and without queues, including after one has disconnected. In ranges of about 1,024 numbers and of billions, they check each call's number while the peer repeats every kind of reply.
