@@ -155,26 +155,47 @@ A reply of any kind that has a resting number fails with `:unexpected_reply`, an
 - **A new Endpoint for each connection, with a new id.** A random one will do. Then a worker that outlives its connection can't answer a call on the next. Two Endpoints with the same id can take each other's calls and jobs for their own.
 
 ## What's proved
-Of one Endpoint, whatever you and the peer do:
-- Every call, queued or not, is either still waiting or has exactly one `:ended` event. None is waiting after `disconnect`.
-- Progress never moves a call's deadline past its hard deadline, or brings it closer. Queueing never moves the hard deadline, and a call that leaves the queue gets exactly the idle deadline that's given above. `advance` and `receive` end every call whose deadline has come, though a call that `receive` starts with no idle time left waits for the next of them. Only `cancel`, `disconnect` or a last reply ends one sooner.
-- Each call gets the outcome that fits how it ended. It's reported as timed out exactly if `advance` or `receive` finds that its deadline has come, and calls that are due together end in the order of their deadlines, and then oldest first.
-- A call with a number that you cancel, or that times out, sends exactly one cancel. A queued one sends nothing. Requests, progress and last replies are sent once, with the right number and an unchanged payload. Messages and events come out oldest first, and none is lost, except that `disconnect` drops the unsent messages.
-- Requests are sent in the order that their calls were made, and no call is queued while a number is free. A freed number goes at once to the oldest queued call that isn't due, and only then is there a `:started` event.
-- A queued call's deadline is exactly the earlier of its hard deadline and the end of the queue timeout that was set when it was made. If `advance` or `receive` finds that its queue timeout has run out, it never starts, and its request is handed back once. Changing the setting changes no call.
-- A queue timeout never ends a call that has a number, whose deadlines don't depend on it.
-- Each call's request is still queued, or has been sent once, or has been handed back once, and never two of those. It's handed back unchanged, just before the call's ending.
-- An answer, a failure or a report that's in time goes, unchanged, to the call that has its number.
-- `next_deadline` is exactly the earliest deadline of any waiting call. After `advance(now)` it's later than now, or none, so a loop that sleeps until then doesn't spin.
-- A new call never gets a number that's held, and only a last reply from the peer frees one. A call is refused exactly if every number is held and the queue is at or over its limit, or the connection has ended. Changing the limit changes no call.
-- Each call gets exactly the number that the rules above give, and keeps it while it waits. A freed number is never used again ahead of one that was freed before it. While the range has a number that was never used, a freed number rests until at least 1,023 others have been freed after it.
-- While connected, `receive` fails exactly if a request's number is out of range or has an open job, or a reply's number isn't held. The `Violation` says which, and has that number. A resting number isn't held, and a reply with one reaches no call and extends no deadline.
-- A job is reported as unwanted once, if the peer cancels it or you disconnect while it's still wanted, and at no other time. After `disconnect`, no job is open, nothing is sent and messages change nothing.
-- Canceling a call that has ended, or replying to a job that you've finished, changes nothing, even once its number has been reused.
-- So does using a call or a job that came from an Endpoint with a different id, and it's never said to be waiting or wanted.
-- No method panics, apart from two limits that are given below.
+A *last reply* is an answer, a failure or word that the job has stopped. A number is *held* from when a call gets it until its last reply is received. A message counts as *sent* once it's ready for `next_message`.
 
-And of two Endpoints, whatever their users do and however late messages arrive (proved.stet). Either end may disconnect at any point while the other carries on, and what it had sent may or may not arrive:
+### Of one Endpoint, whatever you and the peer do
+**Outcomes**
+- Every call, queued or not, is either still waiting or has exactly one `:ended` event, whose outcome fits how it ended.
+- An answer, a failure or a report that's in time goes, unchanged, to the call that has its number.
+- A job is reported as unwanted once, if the peer cancels it or you disconnect while it's still wanted, and at no other time.
+- After `disconnect`, no call is waiting, no job is open, nothing is sent and messages change nothing.
+
+**Deadlines**
+- `advance` and `receive` time out every call whose deadline has come, and no other. They go in the order of the deadlines, and then oldest first. A call that leaves the queue with no idle time left times out at the next of them.
+- Only `cancel`, `disconnect` or a last reply ends a call before its deadline.
+- Progress never moves a call's deadline past its hard deadline, or brings it closer.
+- `next_deadline` is exactly the earliest deadline of any waiting call. After `advance(now)` it's later than now, or none, so a loop that sleeps until then doesn't spin.
+
+**The queue**
+- No call is queued while a number is free. A freed number goes at once to the oldest queued call that isn't due, and only then is there a `:started` event.
+- Queueing never moves a call's hard deadline. Its idle timeout starts when it leaves the queue, and never before it was made.
+- A queued call's deadline is the earlier of its hard deadline and the end of the queue timeout that was set when it was made. If `advance` or `receive` finds that it has come, the call never starts, and its request is handed back.
+- A queue timeout never ends a call that has a number. Changing it, or the queue's limit, changes no call.
+- Each call's request is still queued, or has been sent once, or has been handed back once, and never two of those. It's handed back unchanged, just before the call's ending.
+
+**Numbers**
+- A new call never gets a number that's held, and only a last reply from the peer frees one.
+- While you're connected and a number is free, no call is refused.
+- Each call gets exactly the number that "Which number a call gets" says, and keeps it while it waits.
+- A freed number is never used again ahead of one that was freed before it. While the range has a number that was never used, a freed number rests until at least 1,023 others have been freed after it.
+
+**Messages**
+- Requests, progress and last replies are sent once, with the right number and an unchanged payload. Requests are sent in the order that their calls were made.
+- A call with a number that you cancel, or that times out, sends exactly one cancel. A queued one sends nothing.
+- Messages and events come out oldest first, and none is lost, except that `disconnect` drops the messages that you haven't taken. A request that's dropped like that isn't handed back.
+
+**Mistakes**
+- While connected, `receive` fails exactly if a request's number is out of range or has an open job, or a reply's number isn't held. The `Violation` says which, and has that number. A resting number isn't held, and a reply with one reaches no call and extends no deadline.
+- Canceling a call that has ended, or replying to a job that you've finished, changes nothing, even once its number has been reused.
+- Using a call or a job from an Endpoint with a different id changes nothing, and it's never said to be waiting or wanted.
+- No method panics, except as "Where the proofs stop" says.
+
+### Of two Endpoints, whatever their users do
+These hold however late messages arrive. Either end may disconnect at any point while the other carries on, and what it had sent may or may not arrive. The claims are in proved.stet.
 - You never get another call's answer. Each answer, failure and report that a call gets was given for that call's own job, and each job has its own call's request.
 - The peer never gets a job for a call whose request was handed back.
 - A late cancel never reaches the next job with its number. While an end is connected, it's only told that a job is unwanted if that job's own call has ended. A call only ends as canceled if you canceled it or the peer stopped its job.
@@ -187,8 +208,10 @@ And of two Endpoints, whatever their users do and however late messages arrive (
 - Nothing checks that you give each Endpoint a different id.
 - The proofs are checked with Int for each payload, which the package only passes on. They rely on the claims of std, such as those of its SortedMap.
 - Two panics are allowed: the counters of calls and jobs stop at 2^56, and std's SortedMap at 2^48 entries, which would take petabytes of memory. Running out of memory isn't covered.
+- Your own code panics if it makes a range whose `first` is above its `last`, or passes a queue limit below 0 or above 2^56. So check those if they come from outside.
 
 ## What's only tested
+- That the queue takes calls up to its limit, and refuses any more. The rule is proved, but the count of queued calls that it goes by isn't.
 - The JSON and the bytes of each message.
 - Payloads that can't be copied.
 - That the three counts agree with what has happened to each call. It's proved that they count what the Endpoint keeps, and are 0 after a disconnect.
