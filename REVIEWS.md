@@ -25,3 +25,36 @@ README.md or NOTES.md names each of these, so I don't count them as bugs. I saw 
 - **That the queue keeps to its limit is only tested.** The claims and the code count the queue with the same helper. In a scratch copy where `queued_count` never returned more than 1, so that no limit above 1 refused a call, all 272 claims were still proved. A test in tests/queueing.tests caught it.
 - **"No method panics" leaves out arguments that don't fit their types.** A queue limit of -1 or of the largest Int, or a range from 1 to 0, panics in the caller if it's worked out at run time.
 - **"Sent once" includes a request that a disconnect drops,** as in gap 4.
+
+## 2027-01-06, second review, at 6d37e0a
+**One bug found.** It stops a user from shipping. I found none in what the package does at run time.
+
+### Bug: README.md's first example can't be released
+**Input.** Run `stet new app tool`. In that folder, empty src/ and test/, run `stet add PATH/TO/THIS/FOLDER local/awaiting`, and save README.md's first example as src/main.stet. Run `stet check --fix`, and then `stet release`.
+
+**The right answer** is a release in out/main. SPEC.md asks for "a package that other programs import", and this is README.md's own way to do that. The program has no claim or `must` line of its own. The same steps pass in 24 seconds with the package and the example at c1bb0c3, from before the queue.
+
+**What it did.** After about 4 minutes, it built nothing, and printed:
+```
+release: FAILED: 3 claims aren't proved (deps/local.awaiting/awaiting.stet:412, deps/local.awaiting/outgoing.stet:109, deps/local.awaiting/outgoing.stet:184).
+```
+- The user's `stet prove` fails on the same claims, with or without `--thorough`. Their `stet prove deps` passes, but the release still fails afterward.
+- Two other programs, both with `must only panic explicitly`, can't be released either. My TCP client fails on the same three claims. The example with Int for all four payloads fails on the first two.
+- It already failed at 0eea417, which has the queue but no queue timeout.
+- `stet build` works, and that program prints what README.md says. The package's own `stet release` passes too, so it takes a separate project to see this.
+
+### What else I tried
+All of it was from separate programs that added the package.
+- A real TCP connection and the real clock for 30 seconds, with a peer written in Python that ended by dropping the connection. Messages were split across reads, and replies raced deadlines and cancels. Each of 81,727 calls ended once, with no wrong answer or violation. The peer's 215,853 answers were all its own too.
+- 1.9 million payloads that have a cleanup, through refusals, violations, late replies, disconnects and Endpoints dropped while busy. Each was cleaned up exactly once, natively and as JavaScript.
+- Steady turnover with 1,023 to 524,289 calls open, at sizes on either side of powers of two. No run averaged over 5 microseconds a call. Job numbers at 11 different strides, and small calls after a burst of a million, weren't slow either.
+- Memory with 20 million reports of progress, and with 20 million queued calls of which a scattered few stay. Neither took more than a million did. 100,000 Endpoints with a call each took 72 MB.
+- An Endpoint connected to itself. Trees, nested optional fields and messages inside messages, through JSON and bytes. Forging a Call or a Job, and copying an Endpoint, which the compiler refuses.
+
+### More gaps for the owner to decide
+I saw each of these, and each could hurt a user. They follow from rules in README.md or NOTES.md, so I don't count them as bugs. The worst is first.
+1. **Nested calls can block each other until they all time out.** Each of my calls makes the peer call me back, and to answer that I make one more call. With 255 numbers and a queue limit of 1,000, a burst of 254 is all answered. A burst of 255 all times out, since the inner calls are queued behind the outer ones. Both ends keep to the protocol, and README.md doesn't warn of it.
+2. **Ranges that differ work at first, and then lose calls.** Use 1 to 255 here and 1 to 100 at the peer, and make 1,000 calls that the peer answers at once. The first 100 are answered, and the next 155 time out and keep their numbers for good. Only the peer gets a `Violation`.
+3. **A cancel that's delivered out of order ends another call.** With one number, cancel A just as it's answered, and let B's request overtake that cancel. B's job becomes unwanted, and once it's stopped, B ends as canceled. There's no `Violation`.
+4. **A disconnect drops an answer for which `answer` returned true,** if its message hasn't been taken. No event says so, and the peer never learns that the work was done. So a user who shuts down has to take the messages first.
+5. **A pause in my own program throws good answers away.** The peer answers 255 calls at once, and I receive them 5 seconds later, which is their idle timeout. All 255 time out, and no answer is reported.
