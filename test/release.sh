@@ -3,3 +3,14 @@
 . test/release/helpers.sh
 
 expect_release "the first example" "$first_example" "$first_output"
+expect_release "the first example, with a must line" "must only panic explicitly
+$first_example" "$first_output"
+
+# This example is a new main for the first one.
+expect_release "the queueing example" \
+  "$(readme_example "Using it" | sed '/^fn main/,$d'; readme_example "Queueing calls")" \
+  "$(echo "745 queued"; seq 1000 | sed 's/.*/answer: 5/')"
+
+for payloads in test/release/payloads/*.txt; do
+  expect_release "$payloads" "$(cat test/release/caller.txt "$payloads")" "$caller_output"
+done

@@ -29,3 +29,18 @@ readme_example() {
 first_example=$(readme_example "Using it")
 first_output="progress: 50%
 answer: 5"
+
+caller_output="5 queued
+5 handed_back
+5 timed_out
+0 canceled
+1 started
+1 progressed
+1 answered
+2 started
+2 progressed
+2 failed
+3 started
+3 disconnected
+4 handed_back
+4 disconnected"
