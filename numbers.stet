@@ -64,7 +64,7 @@ pub fn Pool.acquire(edit self) -> Number? {
   u32(@first_unused - 1)
 }
 
-pub fn Pool.release(edit self, number: Number) {
+internal fn Pool.release(edit self, number: Number) {
   proved require @is_taken(number)
 
   claim every other: Number {

@@ -317,7 +317,7 @@ pub fn Outgoing.enqueue(edit self, take queued: Queued<Request>) -> Call {
 }
 
 // Gives a free number to the oldest queued call, if there is one, and starts its idle timeout.
-pub fn Outgoing.start_queued(edit self, now: MonotonicTime) -> (Call, Number, Request)? {
+internal fn Outgoing.start_queued(edit self, now: MonotonicTime) -> (Call, Number, Request)? {
   proved require not @is_full()
 
   claim (result is none) == ((old self).queued_count() == 0)
@@ -421,7 +421,7 @@ pub fn Outgoing.abandon(edit self, call: Call) -> Leftover<Request>? {
 
 // Frees a number whose last reply has arrived. Returns the call that this ends, or none if the call
 // had been abandoned.
-pub fn Outgoing.finish(edit self, number: Number) -> Call? {
+internal fn Outgoing.finish(edit self, number: Number) -> Call? {
   proved require @holds(number)
 
   claim result == (old self).wait_on(number)?.call and not @holds(number)
