@@ -164,7 +164,8 @@ pub fn Outgoing.counts(self) -> Counts {
   claim result.numbered == @held.values().count(holder => holder is :waiting(_))
   claim result.abandoned == @held.values().count(holder => holder is :abandoned)
 
-  Counts { queued: @queue.size, numbered: @numbers.size, abandoned: @held.size - @numbers.size }
+  abandoned = Size.of(@held.size - @numbers.size) else panic("a waiting call's number is held")
+  Counts { queued: @queue.size, numbered: @numbers.size, abandoned }
 }
 
 pub spec fn Outgoing.queued(self, call: Call) -> Queued<Request>? {
