@@ -409,7 +409,9 @@ pub fn Endpoint.is_queued(self, call: Call) -> Bool {
 // Returns the number that a waiting call has, or none if the call is queued or has ended.
 pub fn Endpoint.number_of(self, call: Call) -> Number? {
   claim never panics
-  claim every number: Number { (result == number) == (@call_on(number) == call) }
+  claim every number: Number {
+    (result == number) == (@outgoing.wait_on(number)?.call == call)
+  }
 
   @outgoing.number_of(call)
 }

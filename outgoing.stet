@@ -186,7 +186,20 @@ pub spec fn Outgoing.next_in_line(self, now: MonotonicTime) -> Call? {
     if @queued_at(call, now) is not none { result is some(first) and first.serial <= call.serial }
   }
 
+  // Each call that's in time has an entry that's in time.
+  prove every call: Call {
+    if @queued_at(call, now) is not none {
+      any entry in @queue.entries() { entry.key == call.serial and entry.value.is_in_time(now) }
+    }
+  }
+
   entry = try @queue.entries().first_where(entry => entry.value.is_in_time(now))
+
+  // The entries are in order, so the first of those is the oldest.
+  prove every other in @queue.entries() {
+    if other.value.is_in_time(now) { entry.key <= other.key }
+  }
+
   @call_with(entry.key)
 }
 
@@ -302,6 +315,15 @@ pub fn Outgoing.start(edit self, timeouts: Timeouts, now: MonotonicTime) -> (Cal
   @held[number] = :waiting(wait)
   @numbers[call.serial] = number
   _ = @by_deadline.put((wait.deadline, call.serial), ())
+
+  // The index's new entry is right.
+  prove @wait_of(call) == wait
+
+  // So are the others, since no other call's wait has changed.
+  prove every other: Call {
+    other == call or @wait_of(other) == (old self).wait_of(other)
+  }
+
   (call, number)
 }
 
