@@ -372,13 +372,12 @@ pub fn Endpoint.advance(edit self, now: MonotonicTime) {
     invariant identical(@events_at(now), (old self).events_at(now))
     invariant identical(@outbox_at(now), (old self).outbox_at(now))
 
-    spec before = @outgoing
     _ = @abandon(call, :timed_out)
-    prove identical(
-      before.leftovers(now),
-      [(call, before.leftover_of(call))] + @outgoing.leftovers(now),
-    )
-    prove identical(before.leftovers(now)[1..], @outgoing.leftovers(now))
+  }
+
+  // No call is due any more, so nor is the wait on any number.
+  prove every number: Number { @wait_at(number, now) == @outgoing.wait_on(number) } by {
+    prove if @outgoing.wait_on(number) is some(wait) { @wait_of(wait.call) == wait }
   }
 }
 
@@ -539,6 +538,42 @@ pub fn Endpoint.cancel(edit self, call: Call) -> ignorable Bool {
 }
 
 fn Endpoint.abandon(edit self, call: Call, take outcome: Outcome<Answer, Failure>) -> Bool {
+  claim @outgoing.waiting_count()
+    == (old @outgoing).waiting_count() - Int((old self).is_waiting(call))
+  claim every number: Number {
+    @outgoing.wait_on(number)
+      == if (old @outgoing).number_of(call) == number {
+        none
+      } else {
+        (old @outgoing).wait_on(number)
+      }
+  }
+
+  claim every other: Call {
+    identical(
+      @outgoing.queued(other),
+      if other == call { none } else { (old @outgoing).queued(other) },
+    )
+  }
+
+  // Ending the earliest call is the first step of ending all those that are due.
+  claim every now: MonotonicTime {
+    if (old @outgoing).earliest() is some((deadline, first)) and first == call and deadline <= now {
+      identical(
+        @events.items() + @endings_at(now, old outcome),
+        (old @events).items() + (old self).endings_at(now, old outcome),
+      ) and identical(@outbox_at(now), (old self).outbox_at(now))
+    }
+  } by {
+    spec leftovers = (old @outgoing).leftovers(now)
+    prove identical(
+      leftovers,
+      [(call, (old @outgoing).leftover_of(call))] + @outgoing.leftovers(now),
+    )
+    prove identical(leftovers.first(), some((call, (old @outgoing).leftover_of(call))))
+    prove identical(leftovers[1..], @outgoing.leftovers(now))
+  }
+
   match @outgoing.abandon(call) {
     some(:number(number)) => @outbox.push_back(:cancel(number))
     some(:request(request)) => @events.push_back(:handed_back(call, request))
@@ -639,14 +674,12 @@ pub fn Endpoint.disconnect(edit self) {
     decreases @outgoing.waiting_count()
     invariant identical(@events_if_cut_off(), (old self).events_if_cut_off())
 
-    spec before = @outgoing
-    spec end = MonotonicTime.distant_future()
     _ = @abandon(call, :disconnected)
-    prove identical(
-      before.leftovers(end),
-      [(call, before.leftover_of(call))] + @outgoing.leftovers(end),
-    )
-    prove identical(before.leftovers(end)[1..], @outgoing.leftovers(end))
+  }
+
+  // Every call has been reported by now.
+  prove identical(@events.items(), (old self).events_if_cut_off()) by {
+    prove @outgoing.due(MonotonicTime.distant_future()).size == 0
   }
 
   for job in @incoming.finish_all() { @events.push_back(:unwanted(job)) }
