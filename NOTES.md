@@ -16,6 +16,7 @@ There are none.
 10. A queued call's request is either sent once or handed back once, and never both.
 11. A call that's still queued when its queue timeout runs out never starts, and its request is handed back once.
 12. A queue timeout never ends a call that has a number.
+13. A program that uses the package as README.md shows can be released.
 
 ## Other rules
 - The connection delivers each message once and in order, or breaks.

@@ -79,6 +79,11 @@ With a real connection, wait for a message or for `next_deadline()`, whichever c
 
 `cancel`, `report`, `answer`, `reject` and `stop` return false, and do nothing, if the call or job is already over, or is another Endpoint's. So does `report` if the job is unwanted. A step takes time logarithmic in the number of waiting calls, queued or not, for each call that it touches. Memory depends on how many calls were open at once, and not on the size of the range, the queue's limit or how many calls have been made.
 
+### Releasing your program
+`stet release` needs nothing more from you, with or without `must only panic explicitly`. If your program has any claim of its own, its release also proves the package's claims again, for your payloads. That takes about a minute the first time for each type of Endpoint.
+
+A payload can be any type that owns its data, even one that can't be copied. Two kinds can't be released, and `stet check` refuses them: one that borrows, such as a `Str` or a `json.Value`, and one that `must finish`, since an Endpoint drops some payloads.
+
 ## Queueing calls
 Set a limit, and a call that finds every number held is queued and not refused. With the helpers above, this sends 1,000 calls through 255 numbers, and prints `745 queued` and then 1,000 answers.
 
@@ -206,7 +211,7 @@ These hold however late messages arrive. Either end may disconnect at any point 
 - The two-endpoint proof assumes that both ends have the same range, and that messages arrive once and in order, or stop arriving. It passes them as values, and not as JSON or bytes.
 - It doesn't say that a message ever arrives, or that the peer ever finishes a job.
 - Nothing checks that you give each Endpoint a different id.
-- The proofs are checked with Int for each payload, which the package only passes on. They rely on the claims of std, such as those of its SortedMap.
+- The proofs are checked with Int for each payload, which the package only passes on. A program with no claim of its own doesn't prove them again for its payloads. They rely on the claims of std, such as those of its SortedMap.
 - Two panics are allowed: the counters of calls and jobs stop at 2^56, and std's SortedMap at 2^48 entries, which would take petabytes of memory. Running out of memory isn't covered.
 - Your own code panics if it makes a range whose `first` is above its `last`, or passes a queue limit below 0 or above 2^56. So check those if they come from outside.
 
@@ -214,6 +219,7 @@ These hold however late messages arrive. Either end may disconnect at any point 
 - That the queue takes calls up to its limit, and refuses any more. The rule is proved, but the count of queued calls that it goes by isn't.
 - The JSON and the bytes of each message.
 - Payloads that can't be copied.
+- That a separate program can be released. The scripts in test/ and slow/ release this page's two programs, and one that uses every method with several kinds of payload, with and without a claim of its own.
 - That the three counts agree with what has happened to each call. It's proved that they count what the Endpoint keeps, and are 0 after a disconnect.
 - That a queue timeout keeps calls being answered under overload, for the example above.
 - That memory doesn't grow with the number of calls that have been made. That it doesn't grow with the queue's limit was only measured.
