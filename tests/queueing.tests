@@ -41,6 +41,14 @@ test "queued calls get numbers as they're freed, oldest first" {
   expect messages_of(edit endpoint) == [:request(1, "D")] and endpoint.is_queued(f)
 }
 
+test "the queue takes calls up to its limit, and refuses the next" {
+  var endpoint = queueing(limit: 2)
+  [a, b, c] = ["A", "B", "C"].map(request => ask(edit endpoint, request)) else panic("three")
+  expect endpoint.number_of(a) == 1 and endpoint.is_queued(b) and endpoint.is_queued(c)
+  expect_full(edit endpoint)
+  expect endpoint.counts() == Counts { queued: 2, numbered: 1, abandoned: 0 }
+}
+
 test "the idle timeout waits for a number, and the hard deadline doesn't" {
   var endpoint = queueing()
   a = ask(edit endpoint, "A", patient)
