@@ -17,6 +17,7 @@ There are none.
 11. A call that's still queued when its queue timeout runs out never starts, and its request is handed back once.
 12. A queue timeout never ends a call that has a number.
 13. A program that uses the package as README.md shows can be released.
+14. A call is never queued when as many calls as the limit are queued already.
 
 ## Other rules
 - The connection delivers each message once and in order, or breaks.

@@ -176,6 +176,7 @@ A *last reply* is an answer, a failure or word that the job has stopped. A numbe
 - `next_deadline` is exactly the earliest deadline of any waiting call. After `advance(now)` it's later than now, or none, so a loop that sleeps until then doesn't spin.
 
 **The queue**
+- A call is never queued when as many calls as the limit, or more, are queued already. While you're connected and fewer are queued, no call is refused.
 - No call is queued while a number is free. A freed number goes at once to the oldest queued call that isn't due, and only then is there a `:started` event.
 - Queueing never moves a call's hard deadline. Its idle timeout starts when it leaves the queue, and never before it was made.
 - A queued call's deadline is the earlier of its hard deadline and the end of the queue timeout that was set when it was made. If `advance` or `receive` finds that it has come, the call never starts, and its request is handed back.
@@ -216,7 +217,6 @@ These hold however late messages arrive. Either end may disconnect at any point 
 - Your own code panics if it makes a range whose `first` is above its `last`, or passes a queue limit below 0 or above 2^56. So check those if they come from outside.
 
 ## What's only tested
-- That the queue takes calls up to its limit, and refuses any more. The rule is proved, but the count of queued calls that it goes by isn't.
 - The JSON and the bytes of each message.
 - Payloads that can't be copied.
 - That a separate program can be released. The scripts in test/ and slow/ release this page's two programs, and one that uses every method with several kinds of payload, with and without a claim of its own.

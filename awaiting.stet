@@ -385,7 +385,7 @@ pub fn Endpoint.advance(edit self, now: MonotonicTime) {
 pub fn Endpoint.can_call(self) -> Bool {
   claim never panics
   claim result
-    == (@is_connected and (@has_free_number() or @outgoing.queued_count() < @queue_limit))
+    == (@is_connected and (@has_free_number() or @outgoing.queued_calls().size < @queue_limit))
 
   @is_connected and (not @outgoing.is_full() or @outgoing.queued_count() < @queue_limit)
 }
@@ -451,6 +451,9 @@ pub fn Endpoint.call(
   }
 
   claim (fails :disconnected) == not @is_connected
+
+  // A call is never queued when as many calls as the limit are queued already.
+  claim if succeeds and @is_queued(result) { (old @outgoing).queued_calls().size < @queue_limit }
 
   claim if succeeds and (old self).has_free_number() {
     @number_of(result) is some(number)

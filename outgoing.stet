@@ -157,7 +157,28 @@ pub fn Outgoing.is_queued(self, call: Call) -> Bool {
   @serial_of(call) is some(serial) and @queue.has(serial)
 }
 
-pub fn Outgoing.queued_count(self) -> Size { @queue.size }
+// The calls that are queued, each once and oldest first.
+pub spec fn Outgoing.queued_calls(self) -> [Call] {
+  opaque
+
+  claim every call: Call { result.has(call) == @is_queued(call) }
+  claim every j in 0..result.size {
+    every i in 0..j { result[i].serial < result[j].serial }
+  }
+
+  // The queue's keys are the serials, in order.
+  prove every j in 0..@queue.entries().size {
+    every i in 0..j { @queue.entries()[i].key < @queue.entries()[j].key }
+  }
+
+  @queue.entries().map(entry => @call_with(entry.key))
+}
+
+pub fn Outgoing.queued_count(self) -> Size {
+  claim result == @queued_calls().size
+
+  @queue.size
+}
 
 pub fn Outgoing.counts(self) -> Counts {
   claim result.queued == @queue.entries().size
