@@ -159,6 +159,10 @@ A reply of any kind that has a resting number fails with `:unexpected_reply`, an
 - **Call `disconnect` when the connection ends.** The peer's Endpoint sends no word of its own disconnect. Until you call it, your calls just time out, and their numbers stay held.
 - **A new Endpoint for each connection, with a new id.** A random one will do. Then a worker that outlives its connection can't answer a call on the next. Two Endpoints with the same id can take each other's calls and jobs for their own.
 
+### How good work can be lost
+Even if both ends keep to the protocol, you have to watch for these.
+- **Nested calls can block each other.** Say that your call makes the peer call you back, and you make one more call to answer that. If the outer calls hold every number, the inner ones are queued behind them or refused. With 255 numbers and a queue, a burst of 254 is all answered, and one of 255 all times out. So keep fewer such outer calls open, queued or not, than the range has numbers, and fewer still if they nest deeper.
+
 ## What's proved
 A *last reply* is an answer, a failure or word that the job has stopped. A number is *held* from when a call gets it until its last reply is received. A message counts as *sent* once it's ready for `next_message`.
 
