@@ -1,4 +1,5 @@
-import ./helpers { TestEvent, endpoint_with, events_of, fixed, messages_of, start }
+import awaiting { Outcome, Timeouts }
+import ./helpers { Problem, TestEvent, endpoint_with, events_of, fixed, messages_of, start }
 
 test "a call times out at its deadline, and holds its number until the peer confirms" {
   var endpoint = endpoint_with(1)
@@ -23,6 +24,18 @@ test "an answer at the deadline is late, even if nothing advanced the time" {
   endpoint.receive(:answer(1, 1), start + 5s - 1us)
   endpoint.receive(:answer(2, 2), start + 5s)
   expect events_of(edit endpoint) == [:ended(prompt, :answered(1)), :ended(late, :timed_out)]
+}
+
+// README.md warns of this.
+test "after a pause, answers are judged by the time that's given with them" {
+  (given, outcome) = each<(Duration, Outcome<Int, Problem>)>((1s, :answered(5)), (5s, :timed_out))
+  var endpoint = endpoint_with(255)
+  calls = List.filled_by(255, _ => endpoint.call("work", Timeouts { idle: 5s, total: 1m }, start))
+  for number in 1..=255 { endpoint.receive(:answer(u32(number), 5), start + given) }
+  expect events_of(edit endpoint) == calls.map(call => TestEvent.ended(call, outcome))
+
+  endpoint.advance(start + 5s)
+  expect events_of(edit endpoint).is_empty()
 }
 
 test "calls time out by deadline, and then in the order that they were made" {
