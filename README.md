@@ -163,6 +163,7 @@ A reply of any kind that has a resting number fails with `:unexpected_reply`, an
 Even if both ends keep to the protocol, you have to watch for these.
 - **Nested calls can block each other.** Say that your call makes the peer call you back, and you make one more call to answer that. If the outer calls hold every number, the inner ones are queued behind them or refused. With 255 numbers and a queue, a burst of 254 is all answered, and one of 255 all times out. So keep fewer such outer calls open, queued or not, than the range has numbers, and fewer still if they nest deeper.
 - **A pause can throw good answers away.** A reply is judged by the time that you give with it, and not by when it arrived. So if your program pauses until a call's deadline, and then gives the present time, the call times out even though its answer came in time. If you know when messages arrived, give those times to `receive`, and hand the messages over before you `advance` to the present.
+- **Shutting down can lose an answer.** When `answer` returns true, its message is only ready to be taken. `disconnect` drops the messages that you haven't taken, and no event says so. So before you close a connection on purpose, take and send all the messages, and only then disconnect.
 
 ## What's proved
 A *last reply* is an answer, a failure or word that the job has stopped. A number is *held* from when a call gets it until its last reply is received. A message counts as *sent* once it's ready for `next_message`.

@@ -32,6 +32,17 @@ test "a disconnect ends every job, and reports those that were still wanted" {
   expect messages_of(edit endpoint).is_empty()
 }
 
+// README.md warns of this.
+test "an answer is only sent if its message is taken before the disconnect" {
+  is_taken_first = each(true, false)
+  var endpoint = endpoint_with(9)
+  job = job_from_peer(edit endpoint, 1)
+  expect endpoint.answer(job, 5)
+  if is_taken_first { expect messages_of(edit endpoint) == [:answer(1, 5)] }
+  endpoint.disconnect()
+  expect messages_of(edit endpoint).is_empty() and events_of(edit endpoint).is_empty()
+}
+
 test "after a disconnect, calls are refused and messages are ignored" {
   var endpoint = endpoint_with(9)
   call = endpoint.call("slow", fixed(1m), start)
