@@ -73,10 +73,10 @@ pub fn Incoming.wanted(self) -> List<Job> {
   }
 
   jobs = @open.filter_map((_, open) => if open.is_canceled { none } else { some(open.job) })
-
-  // Each job comes from an entry of its own, so no two have the same serial.
   spec entries = @open.entry_list()
   spec kept = entries.filter(entry => not entry.value.is_canceled)
+
+  // Each job comes from an entry of its own, so no two have the same serial.
   prove jobs == kept.map(entry => entry.value.job)
 
   jobs.sorted_by(job => job.serial)
