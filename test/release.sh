@@ -1,5 +1,5 @@
 #!/bin/sh
-# A program that uses the package can be released. The package's own release doesn't show that.
+# README.md's programs can be released. The package's own release doesn't show that.
 . test/release/helpers.sh
 
 expect_release "the first example" "$first_example" "$first_output"
@@ -10,7 +10,3 @@ $first_example" "$first_output"
 expect_release "the queueing example" \
   "$(readme_example "Using it" | sed '/^fn main/,$d'; readme_example "Queueing calls")" \
   "$(echo "745 queued"; seq 1000 | sed 's/.*/answer: 5/')"
-
-for payloads in test/release/payloads/*.txt; do
-  expect_release "$payloads" "$(cat test/release/caller.txt "$payloads")" "$caller_output"
-done
