@@ -1,5 +1,5 @@
 import awaiting { Endpoint, NumberRange }
-import ./helpers { endpoint_with, events_of, fixed, messages_of, new_id, start }
+import ./helpers { Parcel, endpoint_with, events_of, fixed, messages_of, new_id, start }
 
 test "replies find their calls in any order" {
   var endpoint = endpoint_with(9)
@@ -48,8 +48,6 @@ test "a second reply is a violation, and doesn't end the call again" {
   )
   expect events_of(edit endpoint) == [:ended(call, :answered(42))]
 }
-
-unique type Parcel { grams: Int }
 
 test "a payload can be a value that can't be copied, or nothing" {
   numbers = NumberRange { first: 0, last: 0 }

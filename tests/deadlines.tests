@@ -1,5 +1,5 @@
-import awaiting { Outcome, Timeouts }
-import ./helpers { Problem, TestEvent, endpoint_with, events_of, fixed, messages_of, start }
+import awaiting { Outcome }
+import ./helpers { Problem, TestEvent, endpoint_with, events_of, fixed, messages_of, start, usual }
 
 test "a call times out at its deadline, and holds its number until the peer confirms" {
   var endpoint = endpoint_with(1)
@@ -30,7 +30,7 @@ test "an answer at the deadline is late, even if nothing advanced the time" {
 test "after a pause, answers are judged by the time that's given with them" {
   (given, outcome) = each<(Duration, Outcome<Int, Problem>)>((1s, :answered(5)), (5s, :timed_out))
   var endpoint = endpoint_with(255)
-  calls = List.filled_by(255, _ => endpoint.call("work", Timeouts { idle: 5s, total: 1m }, start))
+  calls = List.filled_by(255, _ => endpoint.call("work", usual, start))
   for number in 1..=255 { endpoint.receive(:answer(u32(number), 5), start + given) }
   expect events_of(edit endpoint) == calls.map(call => TestEvent.ended(call, outcome))
 

@@ -7,8 +7,16 @@ pub type TestEndpoint = Endpoint<Text, Int, u8, Problem>
 pub type TestMessage = Message<Text, Int, u8, Problem>
 pub type TestEvent = Event<Text, Int, u8, Problem>
 
+// A payload that can't be copied.
+pub unique type Parcel { pub grams: Int }
+
 // The tests make up their times, counting from here.
 pub const start = MonotonicTime.distant_past() + 1h
+
+pub const usual = Timeouts { idle: 5s, total: 1m }
+
+// These are for a call that has to keep its number while others wait in the queue.
+pub const patient = Timeouts { ..usual, idle: 30s }
 
 // Returns timeouts that progress can't extend.
 pub fn fixed(timeout: Duration) -> Timeouts { Timeouts { idle: timeout, total: timeout } }
@@ -20,6 +28,13 @@ pub fn endpoint_with(last: Number) -> TestEndpoint {
   require last >= 1
 
   TestEndpoint.new(NumberRange { first: 1, last }, new_id())
+}
+
+// Returns one that may also queue up to `limit` calls.
+pub fn queueing(last: Number = 1, limit: Size = 5) -> TestEndpoint {
+  var endpoint = endpoint_with(last)
+  endpoint.set_queue_limit(limit)
+  endpoint
 }
 
 // Returns the number of a call that's known to have one.

@@ -1,9 +1,7 @@
 // Each outer call makes the peer call back, and answering that takes one more call. README.md warns
 // that the outer calls have to leave a number for those.
-import awaiting { Call, Counts, Job, Timeouts }
-import ./helpers { TestEndpoint, TestEvent, endpoint_with, events_of, messages_of, start }
-
-const usual = Timeouts { idle: 5s, total: 1m }
+import awaiting { Call, Counts, Job }
+import ./helpers { TestEndpoint, TestEvent, events_of, messages_of, queueing, start, usual }
 
 type Side {
   end: TestEndpoint,
@@ -12,11 +10,7 @@ type Side {
   answered_outer: List<Call> = [],
 }
 
-fn Side.new() -> Side {
-  var end = endpoint_with(255)
-  end.set_queue_limit(1000)
-  Side { end }
-}
+fn Side.new() -> Side { Side { end: queueing(last: 255, limit: 1000) } }
 
 fn Side.handle(edit self, event: TestEvent) {
   match event {

@@ -1,25 +1,22 @@
 // A queue timeout limits how long a call waits for a number.
 import awaiting { Call, Number, Timeouts }
-import ./helpers { TestEndpoint, endpoint_with, events_of, messages_of, start }
-
-const usual = Timeouts { idle: 30s, total: 1m }
+import ./helpers { TestEndpoint, events_of, messages_of, patient, queueing, start }
 
 // Returns an endpoint and its call A, which has the only number. A's request has been taken.
 fn busy_endpoint(queue_timeout: Duration? = 10s) -> (TestEndpoint, Call) {
-  var endpoint = endpoint_with(1)
-  endpoint.set_queue_limit(5)
+  var endpoint = queueing()
   expect endpoint.queue_timeout is none
   endpoint.set_queue_timeout(queue_timeout)
   expect endpoint.queue_timeout == queue_timeout
-  a = endpoint.call("A", usual, start)
+  a = endpoint.call("A", patient, start)
   expect messages_of(edit endpoint) == [:request(1, "A")]
   (endpoint, a)
 }
 
 test "a call times out in the queue once it has waited that long" {
   var (endpoint, a) = busy_endpoint()
-  b = endpoint.call("B", usual, start)
-  c = endpoint.call("C", usual, start + 4s)
+  b = endpoint.call("B", patient, start)
+  c = endpoint.call("C", patient, start + 4s)
   expect endpoint.next_deadline() == start + 10s
   endpoint.advance(start + each(9s, 10s - 1us))
   expect events_of(edit endpoint).is_empty()
@@ -33,7 +30,7 @@ test "a call times out in the queue once it has waited that long" {
 
 test "a queue timeout no longer counts once its call has started" {
   var (endpoint, a) = busy_endpoint()
-  b = endpoint.call("B", usual, start)
+  b = endpoint.call("B", patient, start)
   endpoint.receive(:answer(1, 1), start + 8s)
   expect events_of(edit endpoint) == [:ended(a, :answered(1)), :started(b, 1)]
   expect messages_of(edit endpoint) == [:request(1, "B")]
@@ -48,8 +45,8 @@ test "a queue timeout no longer counts once its call has started" {
 
 test "a queue timeout wins a tie with the reply that would have started its call" {
   var (endpoint, a) = busy_endpoint()
-  b = endpoint.call("B", usual, start)
-  c = endpoint.call("C", usual, start + 1s)
+  b = endpoint.call("B", patient, start)
+  c = endpoint.call("C", patient, start + 1s)
   endpoint.receive(:answer(1, 42), start + 10s)
   expect events_of(edit endpoint)
     == [:handed_back(b, "B"), :ended(b, :timed_out), :ended(a, :answered(42)), :started(c, 1)]
@@ -58,12 +55,12 @@ test "a queue timeout wins a tie with the reply that would have started its call
 
 test "a call keeps the queue timeout that was set when it was made" {
   var (endpoint, _) = busy_endpoint()
-  b = endpoint.call("B", usual, start)
+  b = endpoint.call("B", patient, start)
   endpoint.set_queue_timeout(3s)
-  c = endpoint.call("C", usual, start)
+  c = endpoint.call("C", patient, start)
   endpoint.set_queue_timeout(none)
   expect endpoint.queue_timeout is none
-  d = endpoint.call("D", usual, start)
+  d = endpoint.call("D", patient, start)
   expect endpoint.next_deadline() == start + 3s
 
   endpoint.advance(start + 12s)
@@ -76,7 +73,7 @@ test "with a queue timeout of zero or less, a call is queued until the next adva
   timeout = each(0s, -1s)
   var (endpoint, a) = busy_endpoint(timeout)
   expect endpoint.next_deadline() == start + 30s
-  b = endpoint.call("B", usual, start)
+  b = endpoint.call("B", patient, start)
   expect endpoint.is_queued(b) and endpoint.next_deadline() == start + timeout
 
   endpoint.advance(start)
@@ -86,9 +83,9 @@ test "with a queue timeout of zero or less, a call is queued until the next adva
 
 test "a disconnect ends calls by deadline, which may be a queue timeout's" {
   var (endpoint, a) = busy_endpoint(none)
-  b = endpoint.call("B", usual, start)
+  b = endpoint.call("B", patient, start)
   endpoint.set_queue_timeout(10s)
-  c = endpoint.call("C", usual, start)
+  c = endpoint.call("C", patient, start)
   endpoint.disconnect()
   expect events_of(edit endpoint) == [
     :handed_back(c, "C"),
@@ -102,7 +99,7 @@ test "a disconnect ends calls by deadline, which may be a queue timeout's" {
 // The longest of these would run past the end of time.
 test "a queue timeout never keeps a call past its hard deadline" {
   var (endpoint, _) = busy_endpoint(each(5s, 10s, Duration.from_seconds(Int.max_value())))
-  b = endpoint.call("B", Timeouts { ..usual, total: 5s }, start)
+  b = endpoint.call("B", Timeouts { ..patient, total: 5s }, start)
   expect endpoint.next_deadline() == start + 5s
   endpoint.advance(start + 5s)
   expect events_of(edit endpoint) == [:handed_back(b, "B"), :ended(b, :timed_out)]
@@ -110,7 +107,7 @@ test "a queue timeout never keeps a call past its hard deadline" {
 
 test "a reply that's given with a time before the deadline starts the call" {
   var (endpoint, a) = busy_endpoint(0s)
-  b = endpoint.call("B", usual, start + 8s)
+  b = endpoint.call("B", patient, start + 8s)
   endpoint.receive(:answer(1, 42), start + 6s)
   expect events_of(edit endpoint) == [:ended(a, :answered(42)), :started(b, 1)]
   expect endpoint.next_deadline() == start + 38s
@@ -121,9 +118,8 @@ type Tally { answered: Int = 0, handed_back: Int = 0, timed_out: Int = 0, cancel
 // Makes 300 calls a second through 255 numbers, to a peer whose jobs take a second, and goes on
 // until they have all ended.
 fn overload(queue_timeout: Duration?, length: Duration) -> Tally {
-  var endpoint = endpoint_with(255), tally = Tally {}, now = start
+  var endpoint = queueing(last: 255, limit: 10_000), tally = Tally {}, now = start
   var answers = Deque<(MonotonicTime, Number)>()
-  endpoint.set_queue_limit(10_000)
   endpoint.set_queue_timeout(queue_timeout)
 
   while now < start + length or endpoint.next_deadline() is not none {

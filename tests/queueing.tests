@@ -1,14 +1,8 @@
 // Calls wait in a queue while every number is held, if a limit has been set.
-import awaiting { Call, Counts, Endpoint, Number, NumberRange, Timeouts }
-import ./helpers { TestEndpoint, endpoint_with, events_of, fixed, messages_of, new_id, start }
-
-const usual = Timeouts { idle: 5s, total: 1m }
-const patient = Timeouts { ..usual, idle: 30s }
-
-fn queueing(last: Number = 1, limit: Size = 5) -> TestEndpoint {
-  var endpoint = endpoint_with(last)
-  endpoint.set_queue_limit(limit)
-  endpoint
+import awaiting { Call, Counts, Endpoint, NumberRange, Timeouts }
+import ./helpers {
+  Parcel, TestEndpoint, endpoint_with, events_of, fixed, messages_of, new_id, patient, queueing,
+  start, usual,
 }
 
 fn ask(edit endpoint: TestEndpoint, request: Str, timeouts: Timeouts = usual) -> Call {
@@ -231,8 +225,6 @@ test "a number doesn't rest while calls are queued, so a repeated reply goes unn
   expect events_of(edit endpoint)
     == [:ended(calls[0], :answered(42)), :started(calls[255], 1), :ended(calls[255], :answered(42))]
 }
-
-unique type Parcel { grams: Int }
 
 test "a request that can't be copied is sent or handed back" {
   var sender = Endpoint<Parcel, (), (), ()>.new(NumberRange { first: 1, last: 1 }, new_id())

@@ -1,8 +1,9 @@
 // A freed number rests before it's used again, so that a peer that repeats a reply is found out.
-import awaiting { Call, Number, NumberRange, Timeouts, Violation }
+import awaiting { Call, Number, NumberRange, Violation }
 import random
 import ./helpers {
   TestEndpoint, TestMessage, endpoint_with, events_of, fixed, messages_of, new_id, number_of, start,
+  usual,
 }
 
 test "a repeated answer is a violation, and the next call gets its own" {
@@ -41,10 +42,9 @@ test "one repeated answer in a thousand calls makes none of them wrong" {
 
 test "a report just after the answer is a violation, and doesn't extend the next call" {
   var endpoint = endpoint_with(9)
-  timeouts = Timeouts { idle: 5s, total: 1m }
-  first = endpoint.call("first", timeouts, start)
+  first = endpoint.call("first", usual, start)
   endpoint.receive(:answer(1, 42), start + 1s)
-  second = endpoint.call("second", timeouts, start + 1s)
+  second = endpoint.call("second", usual, start + 1s)
   expect endpoint.receive(:progress(1, 99), start + 4s) fails :unexpected_reply(1)
   expect endpoint.number_of(second) == 2 and endpoint.next_deadline() == start + 6s
   expect events_of(edit endpoint) == [:ended(first, :answered(42))]
