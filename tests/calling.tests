@@ -1,5 +1,5 @@
 import awaiting { Endpoint, NumberRange }
-import ./helpers { Parcel, endpoint_with, events_of, fixed, messages_of, new_id, start }
+import ./helpers { Parcel, deliver, endpoint_with, events_of, fixed, messages_of, new_id, start }
 
 test "replies find their calls in any order" {
   var endpoint = endpoint_with(9)
@@ -54,8 +54,8 @@ test "a payload can be a value that can't be copied, or nothing" {
   var sender = Endpoint<Parcel, Parcel, (), ()>.new(numbers, new_id())
   var depot = Endpoint<Parcel, Parcel, (), ()>.new(numbers, new_id())
   _ = sender.call(Parcel { grams: 90 }, fixed(1m), start)
-  while sender.next_message() is some(message) { depot.receive(message, start) }
+  deliver(edit sender, edit depot)
   if depot.next_event() is some(:requested(job, parcel)) { depot.answer(job, parcel) }
-  while depot.next_message() is some(message) { sender.receive(message, start) }
+  deliver(edit depot, edit sender)
   expect sender.next_event() is some(:ended(_, :answered(parcel))) and parcel.grams == 90
 }

@@ -1,4 +1,4 @@
-import ./helpers { endpoint_with, events_of, fixed, job_from_peer, messages_of, start }
+import ./helpers { deliver, endpoint_with, events_of, fixed, job_from_peer, messages_of, start }
 
 test "a disconnect ends the calls that were waiting, and no others" {
   var endpoint = endpoint_with(9)
@@ -58,14 +58,14 @@ test "an end that isn't told of a disconnect gets what was sent, and times out t
   sent = caller.call("sent", fixed(5s), start)
   dropped = caller.call("dropped", fixed(5s), start)
   expect caller.number_of(sent) == 1
-  for message in messages_of(edit caller) { callee.receive(message, start) }
+  deliver(edit caller, edit callee)
   [:requested(first, _), :requested(second, _)] = events_of(edit callee) else panic("two were made")
   callee.answer(first, 1)
-  on_wire = messages_of(edit callee)
+  deliver(edit callee, edit caller)
   callee.answer(second, 2)
   callee.disconnect()
 
-  for message in on_wire + messages_of(edit callee) { caller.receive(message, start) }
+  deliver(edit callee, edit caller)
   caller.advance(start + 5s)
   expect events_of(edit caller) == [:ended(sent, :answered(1)), :ended(dropped, :timed_out)]
 

@@ -54,6 +54,21 @@ pub fn events_of(edit endpoint: TestEndpoint) -> List<TestEvent> {
   events
 }
 
+// Gives the receiver every message that the sender has ready, and returns whether there were any.
+// A violation fails the test.
+pub fn deliver<Request: Owned, Answer: Owned, Progress: Owned, Failure: Owned>(
+  edit sender: Endpoint<Request, Answer, Progress, Failure>,
+  edit receiver: Endpoint<Request, Answer, Progress, Failure>,
+) -> ignorable Bool {
+  var has_delivered = false
+  while sender.next_message() is some(message) {
+    receiver.receive(message, start)
+    has_delivered = true
+  }
+
+  has_delivered
+}
+
 // Has the peer make a call, and returns its job.
 pub fn job_from_peer(edit endpoint: TestEndpoint, number: Number) -> Job {
   endpoint.receive(:request(number, "work"), start)

@@ -1,7 +1,7 @@
 // Each outer call makes the peer call back, and answering that takes one more call. README.md warns
 // that the outer calls have to leave a number for those.
 import awaiting { Call, Counts, Job }
-import ./helpers { TestEndpoint, TestEvent, events_of, messages_of, queueing, start, usual }
+import ./helpers { TestEndpoint, TestEvent, deliver, events_of, queueing, start, usual }
 
 type Side {
   end: TestEndpoint,
@@ -26,19 +26,18 @@ fn Side.handle(edit self, event: TestEvent) {
   }
 }
 
-// Returns whether there was anything to deliver.
-fn deliver(edit sender: Side, edit receiver: Side) -> Bool {
-  messages = messages_of(edit sender.end)
-  for message in messages { receiver.end.receive(message, start) }
-  for event in events_of(edit receiver.end) { receiver.handle(event) }
-  not messages.is_empty()
+// Handles all that the peer has sent, and returns whether there was anything.
+fn Side.hear_from(edit self, edit peer: Side) -> Bool {
+  has_heard = deliver(edit peer.end, edit @end)
+  for event in events_of(edit @end) { @handle(event) }
+  has_heard
 }
 
 // Makes the outer calls, and then delivers messages until there are none.
 fn burst(edit here: Side, size: Size) -> List<Call> {
   var peer = Side()
   calls = List.filled_by(size, _ => here.end.call("outer", usual, start))
-  while deliver(edit here, edit peer) or deliver(edit peer, edit here) {}
+  while peer.hear_from(edit here) or here.hear_from(edit peer) {}
   calls
 }
 

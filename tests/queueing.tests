@@ -1,8 +1,8 @@
 // Calls wait in a queue while every number is held, if a limit has been set.
 import awaiting { Call, Counts, Endpoint, NumberRange, Timeouts }
 import ./helpers {
-  Parcel, TestEndpoint, endpoint_with, events_of, fixed, messages_of, new_id, patient, queueing,
-  start, usual,
+  Parcel, TestEndpoint, deliver, endpoint_with, events_of, fixed, messages_of, new_id, patient,
+  queueing, start, usual,
 }
 
 fn ask(edit endpoint: TestEndpoint, request: Str, timeouts: Timeouts = usual) -> Call {
@@ -168,7 +168,7 @@ test "a burst of 10,000 calls gets through 255 numbers, to a peer with no queue"
   // A violation at either end fails the test.
   var requested = 0, answered = 0, started = 0
   while caller.next_deadline() is not none {
-    while caller.next_message() is some(message) { peer.receive(message, start) }
+    deliver(edit caller, edit peer)
     while peer.next_event() is some(event) {
       :requested(job, request) = event else panic("no call was canceled")
       expect request == requested and peer.answer(job, request)
@@ -176,7 +176,7 @@ test "a burst of 10,000 calls gets through 255 numbers, to a peer with no queue"
     }
 
     expect 0 < requested - answered <= 255
-    while peer.next_message() is some(message) { caller.receive(message, start) }
+    deliver(edit peer, edit caller)
     while caller.next_event() is some(event) {
       if event is :started(call, _) {
         expect call == calls[255 + started]
