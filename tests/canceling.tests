@@ -51,6 +51,19 @@ test "a canceled job is reported once, and isn't confirmed until its work has st
   expect messages_of(edit endpoint) == [:stopped(1)]
 }
 
+test "an unwanted job can't report progress, but can still be answered" {
+  var endpoint = endpoint_with(1)
+  job = job_from_peer(edit endpoint, 1)
+  endpoint.receive(:cancel(1), start)
+  expect events_of(edit endpoint) == [:unwanted(job)]
+  expect not endpoint.report(job, 50)
+  expect endpoint.answer(job, 7) and not endpoint.stop(job)
+  expect messages_of(edit endpoint) == [:answer(1, 7)]
+
+  next = job_from_peer(edit endpoint, 1)
+  expect next != job and endpoint.is_wanted(next)
+}
+
 test "a cancel that crosses the answer gets no second reply" {
   var endpoint = endpoint_with(1)
   endpoint.answer(job_from_peer(edit endpoint, 1), 42)

@@ -1,4 +1,4 @@
-import awaiting { Outcome }
+import awaiting { Counts, Outcome }
 import ./helpers { Problem, TestEvent, endpoint_with, events_of, fixed, messages_of, start, usual }
 
 test "a call times out at its deadline, and holds its number until the peer confirms" {
@@ -24,6 +24,29 @@ test "an answer at the deadline is late, even if nothing advanced the time" {
   endpoint.receive(:answer(1, 1), start + 5s - 1us)
   endpoint.receive(:answer(2, 2), start + 5s)
   expect events_of(edit endpoint) == [:ended(prompt, :answered(1)), :ended(late, :timed_out)]
+}
+
+test "an overdue call can still be canceled, until a step times it out" {
+  var endpoint = endpoint_with(9)
+  a = endpoint.call("A", usual, start)
+  _ = endpoint.call("B", usual, start + 6s)
+  expect endpoint.is_waiting(a) and endpoint.cancel(a)
+  endpoint.advance(start + 6s)
+  expect events_of(edit endpoint) == [:ended(a, :canceled)]
+  expect messages_of(edit endpoint) == [:request(1, "A"), :request(2, "B"), :cancel(1)]
+}
+
+test "a violation still times calls out, and a cancel that's out of range is ignored" {
+  var endpoint = endpoint_with(9)
+  a = endpoint.call("A", usual, start)
+  expect messages_of(edit endpoint) == [:request(1, "A")]
+  expect endpoint.receive(:answer(10, 7), start + 5s) fails :unexpected_reply(10)
+  expect events_of(edit endpoint) == [:ended(a, :timed_out)]
+  expect messages_of(edit endpoint) == [:cancel(1)]
+  expect endpoint.counts() == Counts { queued: 0, numbered: 0, abandoned: 1 }
+
+  endpoint.receive(:cancel(10), start + 5s)
+  expect events_of(edit endpoint).is_empty() and messages_of(edit endpoint).is_empty()
 }
 
 // README.md warns of this.

@@ -1,4 +1,7 @@
-import ./helpers { deliver, endpoint_with, events_of, fixed, job_from_peer, messages_of, start }
+import awaiting { Timeouts }
+import ./helpers {
+  deliver, endpoint_with, events_of, fixed, job_from_peer, messages_of, queueing, start, usual,
+}
 
 test "a disconnect ends the calls that were waiting, and no others" {
   var endpoint = endpoint_with(9)
@@ -28,6 +31,37 @@ test "a disconnect ends every job, and reports those that were still wanted" {
   for job in jobs {
     expect not endpoint.report(job, 50) and not endpoint.answer(job, 42)
   }
+
+  expect messages_of(edit endpoint).is_empty()
+}
+
+test "a disconnect reports calls by deadline, and then jobs by age" {
+  var endpoint = endpoint_with(9)
+  older = job_from_peer(edit endpoint, 7)
+  newer = job_from_peer(edit endpoint, 3)
+  a = endpoint.call("A", usual, start)
+  b = endpoint.call("B", Timeouts { ..usual, idle: 2s }, start)
+  endpoint.disconnect()
+  expect events_of(edit endpoint)
+    == [:ended(b, :disconnected), :ended(a, :disconnected), :unwanted(older), :unwanted(newer)]
+}
+
+// README.md warns of this.
+test "a call that has left the queue isn't handed back, even if a disconnect drops its request" {
+  var endpoint = queueing(limit: 2)
+  a = endpoint.call("A", usual, start)
+  b = endpoint.call("B", usual, start)
+  c = endpoint.call("C", usual, start)
+  expect messages_of(edit endpoint) == [:request(1, "A")]
+  endpoint.receive(:answer(1, 7), start + 1s)
+  endpoint.disconnect()
+  expect events_of(edit endpoint) == [
+    :ended(a, :answered(7)),
+    :started(b, 1),
+    :ended(b, :disconnected),
+    :handed_back(c, "C"),
+    :ended(c, :disconnected),
+  ]
 
   expect messages_of(edit endpoint).is_empty()
 }

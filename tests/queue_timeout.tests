@@ -1,6 +1,6 @@
 // A queue timeout limits how long a call waits for a number.
-import awaiting { Call, Number, Timeouts }
-import ./helpers { TestEndpoint, events_of, messages_of, patient, queueing, start }
+import awaiting { Call, Counts, Number, Timeouts }
+import ./helpers { TestEndpoint, events_of, messages_of, patient, queueing, start, usual }
 
 // Returns an endpoint and its call A, which has the only number. A's request has been taken.
 fn busy_endpoint(queue_timeout: Duration? = 10s) -> (TestEndpoint, Call) {
@@ -111,6 +111,22 @@ test "a reply that's given with a time before the deadline starts the call" {
   endpoint.receive(:answer(1, 42), start + 6s)
   expect events_of(edit endpoint) == [:ended(a, :answered(42)), :started(b, 1)]
   expect endpoint.next_deadline() == start + 38s
+}
+
+test "an overdue call keeps its place in the queue until a step times it out" {
+  var endpoint = queueing(limit: 1)
+  endpoint.set_queue_timeout(2s)
+  a = endpoint.call("A", usual, start)
+  b = endpoint.call("B", usual, start)
+  expect endpoint.number_of(a) == 1 and endpoint.is_queued(b)
+  expect endpoint.call("C", usual, start + 3s) fails :no_free_number
+  expect events_of(edit endpoint).is_empty()
+
+  endpoint.advance(start + 3s)
+  expect events_of(edit endpoint) == [:handed_back(b, "B"), :ended(b, :timed_out)]
+  c = endpoint.call("C", usual, start + 3s)
+  expect endpoint.is_queued(c) and endpoint.next_deadline() == start + 5s
+  expect endpoint.counts() == Counts { queued: 1, numbered: 1, abandoned: 0 }
 }
 
 type Tally { answered: Int = 0, handed_back: Int = 0, timed_out: Int = 0, cancels: Int = 0 }
