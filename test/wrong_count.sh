@@ -4,7 +4,7 @@ set -eu
 
 scratch=$(mktemp -d)
 trap 'rm -rf "$scratch"' EXIT
-cp -R ./*.stet proofs "$scratch"
+cp -R ./*.stet endpoint proofs "$scratch"
 cd "$scratch"
 stet prove outgoing.stet Outgoing.queued_count
 
