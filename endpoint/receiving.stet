@@ -25,12 +25,14 @@ pub fn Endpoint.receive(
     (old message).is_reply_to(bad) and not (old self).holds(bad)
   }
 
-  // Calls time out just as they do in `advance`, even if the message is a violation. The message
-  // itself adds at most one event. If a call starts, its event and its request come last.
+  // The rest speak of the number that the message frees, and the queued call that starts with it.
   spec freed = (old self).number_freed_by(old message)
   spec started = if freed is none { none } else { (old @outgoing).next_in_line(now) }
   spec events = (old self).events_at(now) + (old self).events_for(old message, now)
 
+  // Calls time out just as they do in `advance`, even if the message is a violation. The message
+  // itself adds at most one event, so a reply that's in time goes, unchanged, to the call that has
+  // its number. If a call starts, its event and its request come last.
   claim if not @is_connected {
     identical(self, old self)
   } else if freed is some(number) and started is some(call) {
@@ -56,8 +58,8 @@ pub fn Endpoint.receive(
   // No message starts a call that has outstayed its queue timeout.
   claim @has_handed_back_overdue(old self, now)
 
-  // Its idle timeout starts now, or when it was made if that's later, and its queue timeout no
-  // longer counts.
+  // If a call starts, its idle timeout counts from now, or from when it was made if that's later.
+  // Its queue timeout no longer counts.
   claim if started is some(call) and (old @outgoing).queued(call) is some(queued) {
     @wait_of(call) is some(wait)
       and wait.idle == queued.timeouts.idle
@@ -82,28 +84,13 @@ pub fn Endpoint.receive(
     @holds(number) == if freed == number { started is not none } else { (old self).holds(number) }
   }
 
-  // Otherwise it joins the back of the line, whether its call was waiting or abandoned.
+  // If none does, the number rests behind the others, whether its call was waiting or abandoned.
   claim if freed is some(number) {
     @freed == old @freed + [number]
       and @resting()
         == if started is none { (old self).resting() + [number] } else { (old self).resting() }
   } else {
     @freed == old @freed and @resting() == (old self).resting()
-  }
-
-  // An answer or a failure that's in time goes, unchanged, to the call that has its number.
-  claim if (old message) is :answer(number, sent)
-      and (old self).wait_at(number, now) is some(wait) {
-    @events.get((old self).events_at(now).size) is some(:ended(call, :answered(given)))
-      and call == wait.call
-      and identical(given, sent)
-  }
-
-  claim if (old message) is :failure(number, sent)
-      and (old self).wait_at(number, now) is some(wait) {
-    @events.get((old self).events_at(now).size) is some(:ended(call, :failed(given)))
-      and call == wait.call
-      and identical(given, sent)
   }
 
   // A call goes on waiting unless it's overdue or this is its last reply, and only its own progress
@@ -121,6 +108,7 @@ pub fn Endpoint.receive(
   if not @is_connected { return }
   @advance(now)
 
+  // Timing calls out doesn't change what the message will do.
   prove every number: Number { @holds(number) == (old self).holds(number) }
   prove every number: Number { @call_on(number) == (old self).wait_at(number, now)?.call }
   prove every call: Call {
@@ -130,6 +118,7 @@ pub fn Endpoint.receive(
   prove @outgoing.next_in_line(now) == (old @outgoing).next_in_line(now)
   prove identical(events, @events.items() + @events_for(message, now))
   spec advanced = self
+
   match take message {
     :request(number, request) => @receive_request(number, request)
     :cancel(number) => @receive_cancel(number)
