@@ -174,6 +174,9 @@ pub fn Endpoint.disconnect(edit self) {
       .map(job => Event<Request, Answer, Progress, Failure>.unwanted(job)),
   )
 
+  // Calls end just as they do in `advance`, so that there's one way to end them, and one proof of
+  // it. That makes a cancel for each call with a number, which is dropped below with the other
+  // unsent messages. The numbers stay held, since only a last reply frees one.
   while @outgoing.earliest() is some((_, call)) {
     decreases @outgoing.waiting_count()
     invariant identical(@events_if_cut_off(), (old self).events_if_cut_off())

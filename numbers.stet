@@ -64,6 +64,9 @@ pub fn Pool.acquire(edit self) -> Number? {
   u32(@first_unused - 1)
 }
 
+// Frees a number, which rests behind the others.
+//
+// It isn't `pub`, or its `proved require` would make every user's release prove the package again.
 internal fn Pool.release(edit self, number: Number) {
   proved require @is_taken(number)
 

@@ -135,7 +135,7 @@ fn Outgoing.serial_of(self, call: Call) -> Size? {
 
 pub fn Outgoing.range(self) -> NumberRange { @pool.range }
 
-// Whether a reply with this number could still arrive.
+// Whether a call has had this number, and its last reply hasn't been received.
 pub fn Outgoing.holds(self, number: Number) -> Bool { @held.has(number) }
 
 pub spec fn Outgoing.resting(self) -> [Number] { @pool.resting() }
@@ -185,6 +185,9 @@ pub fn Outgoing.counts(self) -> Counts {
   claim result.numbered == @held.values().count(holder => holder is :waiting(_))
   claim result.abandoned == @held.values().count(holder => holder is :abandoned)
 
+  // A plain subtraction would leave a guard that only the claims can prove. This code is generic,
+  // so users couldn't release a program that calls it. `Endpoint.counts` proves that it never
+  // panics.
   abandoned = Size.of(@held.size - @numbers.size) else panic("a waiting call's number is held")
   Counts { queued: @queue.size, numbered: @numbers.size, abandoned }
 }
@@ -361,6 +364,8 @@ pub fn Outgoing.enqueue(edit self, take queued: Queued<Request>) -> Call {
 }
 
 // Gives a free number to the oldest queued call, if there is one, and starts its idle timeout.
+//
+// It isn't `pub`, or its `proved require` would make every user's release prove the package again.
 internal fn Outgoing.start_queued(edit self, now: MonotonicTime) -> (Call, Number, Request)? {
   proved require not @is_full()
 
@@ -465,6 +470,8 @@ pub fn Outgoing.abandon(edit self, call: Call) -> Leftover<Request>? {
 
 // Frees a number whose last reply has arrived. Returns the call that this ends, or none if the call
 // had been abandoned.
+//
+// It isn't `pub`, or its `proved require` would make every user's release prove the package again.
 internal fn Outgoing.finish(edit self, number: Number) -> Call? {
   proved require @holds(number)
 

@@ -133,6 +133,9 @@ pub fn Endpoint.is_queued(self, call: Call) -> Bool {
 // Returns the number that a waiting call has, or none if the call is queued or has ended.
 pub fn Endpoint.number_of(self, call: Call) -> Number? {
   claim never panics
+
+  // This spells out `call_on`, because a call inside a spec function isn't taken to return. With
+  // `call_on` it's proved here, but not in the release of a user who has claims of their own.
   claim every number: Number {
     (result == number) == (@outgoing.wait_on(number)?.call == call)
   }
@@ -140,7 +143,7 @@ pub fn Endpoint.number_of(self, call: Call) -> Number? {
   @outgoing.number_of(call)
 }
 
-// Says where this end's calls and numbers are. No number is held once the connection has ended.
+// Says where this end's calls and numbers are. All three counts are 0 after a disconnect.
 pub fn Endpoint.counts(self) -> Counts {
   claim never panics
   claim result
@@ -150,6 +153,8 @@ pub fn Endpoint.counts(self) -> Counts {
       Counts { queued: 0, numbered: 0, abandoned: 0 }
     }
 
+  // `disconnect` frees no number, so the Outgoing still counts each one that was held as abandoned.
+  // No reply will come for those, and no call can want them, so they aren't reported.
   if @is_connected { @outgoing.counts() } else { Counts { queued: 0, numbered: 0, abandoned: 0 } }
 }
 
@@ -234,6 +239,9 @@ pub fn Endpoint.advance(edit self, now: MonotonicTime) {
   }
 }
 
+// Ends a call with no reply from the peer, for `cancel`, `advance` and `disconnect`. A call with a
+// number sends a cancel and leaves the number held, and a queued one has its request handed back.
+// Returns false if the call isn't waiting. The claims are what the proofs of the two loops need.
 fn Endpoint.abandon(edit self, call: Call, take outcome: Outcome<Answer, Failure>) -> Bool {
   claim @outgoing.waiting_count()
     == (old @outgoing).waiting_count() - Int((old self).is_waiting(call))

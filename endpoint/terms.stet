@@ -33,6 +33,7 @@ internal spec fn Endpoint.queued_request(self, call: Call) -> Request? {
 internal spec fn Endpoint.range(self) -> NumberRange { @outgoing.range() }
 
 // Whether a number belongs to a call, waiting or abandoned, whose last reply has yet to arrive.
+// A disconnect frees no number, so this stays true after one.
 pub spec fn Endpoint.holds(self, number: Number) -> Bool { @outgoing.holds(number) }
 
 // The numbers that have been freed and not used again, oldest first.
