@@ -25,6 +25,9 @@ pub fn Wait.new(call: Call, timeouts: Timeouts, now: MonotonicTime) -> Wait {
   Wait { call, idle: timeouts.idle, deadline, hard_deadline }
 }
 
+// Returns its key in the index of deadlines. Calls with the same deadline are ordered oldest first.
+fn Wait.key(self) -> (MonotonicTime, Size) { (@deadline, @call.serial) }
+
 // Returns the wait as a report of progress leaves it. A report never brings the deadline closer,
 // even if now is earlier than a time that was given before.
 pub fn Wait.extended(self, now: MonotonicTime) -> Wait {
@@ -79,7 +82,7 @@ pub type Outgoing<Request: Owned> {
   pub readonly endpoint: Uuid,
   pool: Pool,
   held: Map<Number, Holder>,
-  numbers: Map<Size, Number>,
+  number_by_serial: Map<Size, Number>,
   queue: SortedMap<Size, Queued<Request>>,
   by_deadline: SortedMap<(MonotonicTime, Size), ()>,
   pub readonly next_serial: Size,
@@ -87,18 +90,18 @@ pub type Outgoing<Request: Owned> {
   claim every number: Number { @held.has(number) == @pool.is_taken(number) }
   claim every number, holder in @held {
     if holder is :waiting(wait) {
-      @numbers.get(wait.call.serial) == number
+      @number_by_serial.get(wait.call.serial) == number
         and wait.call.endpoint == @endpoint
         and wait.call.serial < @next_serial
         and wait.deadline <= wait.hard_deadline
     }
   }
-  claim every serial, number in @numbers { @wait_on(number)?.call.serial == serial }
-  claim @numbers.size == @held.values().count(holder => holder is :waiting(_))
+  claim every serial, number in @number_by_serial { @wait_on(number)?.call.serial == serial }
+  claim @number_by_serial.size == @held.values().count(holder => holder is :waiting(_))
 
   claim @queue.is_valid()
   claim every serial: Size {
-    if @queue.has(serial) { serial < @next_serial and not @numbers.has(serial) }
+    if @queue.has(serial) { serial < @next_serial and not @number_by_serial.has(serial) }
   }
 
   // The index has each waiting call, queued or not, under its deadline, and nothing else.
@@ -119,7 +122,7 @@ pub fn Outgoing.new(range: NumberRange, endpoint: Uuid) -> Outgoing<Request> {
     endpoint,
     pool: Pool(range),
     held: Map(),
-    numbers: Map(),
+    number_by_serial: Map(),
     queue: SortedMap.new(),
     by_deadline: SortedMap.new(),
     next_serial: 0,
@@ -146,7 +149,9 @@ pub fn Outgoing.wait_on(self, number: Number) -> Wait? {
   if @held.get(number) is some(:waiting(wait)) { wait } else { none }
 }
 
-pub fn Outgoing.number_of(self, call: Call) -> Number? { @numbers.get(try @serial_of(call)) }
+pub fn Outgoing.number_of(self, call: Call) -> Number? {
+  @number_by_serial.get(try @serial_of(call))
+}
 
 pub fn Outgoing.wait_of(self, call: Call) -> Wait? {
   if @number_of(call) is some(number) { return @wait_on(number) }
@@ -188,8 +193,9 @@ pub fn Outgoing.counts(self) -> Counts {
   // A plain subtraction would leave a guard that only the claims can prove. This code is generic,
   // so users couldn't release a program that calls it. `Endpoint.counts` proves that it never
   // panics.
-  abandoned = Size.of(@held.size - @numbers.size) else panic("a waiting call's number is held")
-  Counts { queued: @queue.size, numbered: @numbers.size, abandoned }
+  abandoned =
+    Size.of(@held.size - @number_by_serial.size) else panic("a waiting call's number is held")
+  Counts { queued: @queue.size, numbered: @number_by_serial.size, abandoned }
 }
 
 pub spec fn Outgoing.queued(self, call: Call) -> Queued<Request>? {
@@ -337,8 +343,8 @@ pub fn Outgoing.start(edit self, timeouts: Timeouts, now: MonotonicTime) -> (Cal
   count_up(edit @next_serial)
   wait = Wait(call, timeouts, now)
   @held[number] = :waiting(wait)
-  @numbers[call.serial] = number
-  _ = @by_deadline.put((wait.deadline, call.serial), ())
+  @number_by_serial[call.serial] = number
+  _ = @by_deadline.put(wait.key(), ())
 
   // The index's new entry is right.
   prove @wait_of(call) == wait
@@ -358,7 +364,7 @@ pub fn Outgoing.enqueue(edit self, take queued: Queued<Request>) -> Call {
 
   call = @call_with(@next_serial)
   count_up(edit @next_serial)
-  _ = @by_deadline.put((queued.wait(call).deadline, call.serial), ())
+  _ = @by_deadline.put(queued.wait(call).key(), ())
   _ = @queue.put(call.serial, queued)
   call
 }
@@ -400,9 +406,9 @@ internal fn Outgoing.start_queued(edit self, now: MonotonicTime) -> (Call, Numbe
   number = @pool.acquire() else panic("a number is free")
   wait = queued.started(call, now)
   @held[number] = :waiting(wait)
-  @numbers[call.serial] = number
-  _ = @by_deadline.remove((queued.wait(call).deadline, call.serial))
-  _ = @by_deadline.put((wait.deadline, call.serial), ())
+  @number_by_serial[call.serial] = number
+  _ = @by_deadline.remove(queued.wait(call).key())
+  _ = @by_deadline.put(wait.key(), ())
   (call, number, take queued.request)
 }
 
@@ -428,8 +434,8 @@ pub fn Outgoing.extend(edit self, number: Number, now: MonotonicTime) -> Call? {
   wait = try @wait_on(number)
   extended = wait.extended(now)
   @held[number] = :waiting(extended)
-  _ = @by_deadline.remove((wait.deadline, wait.call.serial))
-  _ = @by_deadline.put((extended.deadline, wait.call.serial), ())
+  _ = @by_deadline.remove(wait.key())
+  _ = @by_deadline.put(extended.key(), ())
   wait.call
 }
 
@@ -456,8 +462,8 @@ pub fn Outgoing.abandon(edit self, call: Call) -> Leftover<Request>? {
   }
 
   wait = try @wait_of(call)
-  _ = @by_deadline.remove((wait.deadline, call.serial))
-  if @numbers.swap_remove(call.serial) is some(number) {
+  _ = @by_deadline.remove(wait.key())
+  if @number_by_serial.swap_remove(call.serial) is some(number) {
     @held[number] = :abandoned
     proof leftovers_lose_first(old self, self, call)
     return :number(number)
@@ -485,8 +491,8 @@ internal fn Outgoing.finish(edit self, number: Number) -> Call? {
 
   @pool.release(number)
   some(:waiting(wait)) = @held.swap_remove(number) else return none
-  @numbers.swap_remove(wait.call.serial)
-  _ = @by_deadline.remove((wait.deadline, wait.call.serial))
+  @number_by_serial.swap_remove(wait.call.serial)
+  _ = @by_deadline.remove(wait.key())
   wait.call
 }
 
@@ -507,7 +513,7 @@ pub spec fn Outgoing.differs_only_at(self, changed: Number, before: Outgoing<Req
 }
 
 pub spec fn Outgoing.differs_only_in_queue(self, changed: Call, before: Outgoing<Request>) -> Bool {
-  identical((@pool, @held, @numbers), (before.pool, before.held, before.numbers))
+  identical((@pool, @held, @number_by_serial), (before.pool, before.held, before.number_by_serial))
     and every call: Call {
       call == changed or identical(@queued(call), before.queued(call))
     }
