@@ -338,23 +338,32 @@ pub fn Outgoing.start(edit self, timeouts: Timeouts, now: MonotonicTime) -> (Cal
 
   claim identical(@queue, old @queue)
 
+  if @is_full() { return none }
   call = @call_with(@next_serial)
-  number = try @pool.acquire()
   count_up(edit @next_serial)
-  wait = Wait(call, timeouts, now)
+  (call, @give_number(Wait(call, timeouts, now)))
+}
+
+// Takes a free number for a call that's new or has just left the queue, and records its wait.
+fn Outgoing.give_number(edit self, wait: Wait) -> Number {
+  proved require not @is_full() and not @is_waiting(wait.call)
+  proved require wait.call.endpoint == @endpoint and wait.call.serial < @next_serial
+  proved require wait.deadline <= wait.hard_deadline
+
+  number = @pool.acquire() else panic("a number is free")
   @held[number] = :waiting(wait)
-  @number_by_serial[call.serial] = number
+  @number_by_serial[wait.call.serial] = number
   _ = @by_deadline.put(wait.key(), ())
 
   // The index's new entry is right.
-  prove @wait_of(call) == wait
+  prove @wait_of(wait.call) == wait
 
   // So are the others, since no other call's wait has changed.
   prove every other: Call {
-    other == call or @wait_of(other) == (old self).wait_of(other)
+    other == wait.call or @wait_of(other) == (old self).wait_of(other)
   }
 
-  (call, number)
+  number
 }
 
 // Puts a new call at the back of the queue.
@@ -403,12 +412,8 @@ internal fn Outgoing.start_queued(edit self, now: MonotonicTime) -> (Call, Numbe
 
   call = @call_with((try @queue.first()).key)
   queued = @queue.remove(call.serial) else panic("it's the first")
-  number = @pool.acquire() else panic("a number is free")
-  wait = queued.started(call, now)
-  @held[number] = :waiting(wait)
-  @number_by_serial[call.serial] = number
   _ = @by_deadline.remove(queued.wait(call).key())
-  _ = @by_deadline.put(wait.key(), ())
+  number = @give_number(queued.started(call, now))
   (call, number, take queued.request)
 }
 
