@@ -162,7 +162,8 @@ pub fn Outgoing.is_queued(self, call: Call) -> Bool {
   @serial_of(call) is some(serial) and @queue.has(serial)
 }
 
-// The calls that are queued, each once and oldest first.
+// The calls that are queued, each once and oldest first. Claims measure the queue by this, and not
+// by `queued_count`, so that a slip in the code's count can't get past them.
 pub spec fn Outgoing.queued_calls(self) -> [Call] {
   opaque
 
@@ -186,7 +187,7 @@ pub fn Outgoing.queued_count(self) -> Size {
 }
 
 pub fn Outgoing.counts(self) -> Counts {
-  claim result.queued == @queue.entries().size
+  claim result.queued == @queued_calls().size
   claim result.numbered == @held.values().count(holder => holder is :waiting(_))
   claim result.abandoned == @held.values().count(holder => holder is :abandoned)
 
@@ -195,7 +196,7 @@ pub fn Outgoing.counts(self) -> Counts {
   // panics.
   abandoned =
     Size.of(@held.size - @number_by_serial.size) else panic("a waiting call's number is held")
-  Counts { queued: @queue.size, numbered: @number_by_serial.size, abandoned }
+  Counts { queued: @queued_count(), numbered: @number_by_serial.size, abandoned }
 }
 
 pub spec fn Outgoing.queued(self, call: Call) -> Queued<Request>? {
@@ -384,7 +385,7 @@ pub fn Outgoing.enqueue(edit self, take queued: Queued<Request>) -> Call {
 internal fn Outgoing.start_queued(edit self, now: MonotonicTime) -> (Call, Number, Request)? {
   proved require not @is_full()
 
-  claim (result is none) == ((old self).queued_count() == 0)
+  claim (result is none) == ((old self).queued_calls().size == 0)
   claim match result {
     none => identical(self, old self)
     some((call, number, request)) => (old self).queued(call) is some(queued)

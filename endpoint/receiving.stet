@@ -279,7 +279,7 @@ fn Endpoint.receive_last_reply(
   claim @outgoing.next_serial == (old @outgoing).next_serial
 
   if not @outgoing.holds(number) { fail :unexpected_reply(number) }
-  prove if @outgoing.queued_count() > 0 { @resting().size == 0 }
+  prove if @outgoing.queued_calls().size > 0 { @resting().size == 0 }
   if @outgoing.finish(number) is some(call) { @events.push_back(:ended(call, outcome)) }
   @freed = proof_only(@freed + [number])
 

@@ -33,7 +33,7 @@ pub unique type Endpoint<Request: Owned, Answer: Owned, Progress: Owned, Failure
   }
 
   // No call is queued while a number is free.
-  claim if @outgoing.queued_count() > 0 { not @has_free_number() }
+  claim if @outgoing.queued_calls().size > 0 { not @has_free_number() }
 
   // A call's request is still queued, or has been sent once, or has been handed back once.
   claim every call: Call {
