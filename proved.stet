@@ -4,7 +4,7 @@
 //
 // The claims on `run` are the results, and proofs/pair.stet says why they hold. The two functions
 // after it are about a call or a job that's taken to some other endpoint.
-part proofs/pair
+part proofs/in_flight, proofs/pair
 
 import uuid { Uuid }
 import ./awaiting { Call, Endpoint, Event, Job, Message, Number, NumberRange, Outcome, Timeouts }
@@ -44,7 +44,9 @@ pub type Step = left(Action) | right(Action)
 
 // Whether the caller could yet get a reply with this number, without making another call.
 pub spec fn reply_could_arrive(caller: Side, callee: Side, number: Number) -> Bool {
-  caller.requests(number) > 0 or callee.end.owes(number) or callee.replies(number).size > 0
+  caller.request_count(number) > 0
+    or callee.end.owes(number)
+    or callee.replies_with(number).size > 0
 }
 
 // The call that opened one of the peer's jobs. A job's serial is its request's position among those
@@ -177,13 +179,9 @@ fn call(edit here: Side, peer: Side, request: Int, timeouts: Timeouts, now: Mono
 
   prove not reply_could_arrive(old here, peer, given)
   proof only_requests_count(old here, here, [], [:request(given, request)])
-  prove every message in (old here).in_flight() {
-    not (message is :request(number, _) and number == given)
-  }
+  prove every message in (old here).in_flight() { not is_request_with(message, given) }
 
-  prove every message in (old here).all_requests() {
-    not (message is :request(number, _) and number == given)
-  }
+  prove every message in (old here).requests() { not is_request_with(message, given) }
 
   prove requests_match(here, peer)
   prove jobs_match(here, peer)
@@ -285,14 +283,17 @@ fn reply(edit here: Side, peer: Side, job: Job, given: Reply) {
   here.given = proof_only(here.given + [(peer.call_for(job), given)])
   spec message = message_for(job.number, given)
   prove here.in_flight() == (old here).in_flight() + [message]
-  prove here.all_requests() == (old here).all_requests()
-  prove every number: Number { here.requests(number) == (old here).requests(number) }
+  prove here.requests() == (old here).requests()
   prove every number: Number {
-    here.replies(number)
+    here.request_count(number) == (old here).request_count(number)
+  }
+
+  prove every number: Number {
+    here.replies_with(number)
       == if number == job.number {
-        (old here).replies(number) + [message]
+        (old here).replies_with(number) + [message]
       } else {
-        (old here).replies(number)
+        (old here).replies_with(number)
       }
   }
 
@@ -390,7 +391,9 @@ fn disconnect(edit here: Side, peer: Side) {
 
   prove jobs_match(here, peer)
   prove cancels_match(here, peer)
-  prove every number: Number { here.requests(number) <= (old here).requests(number) }
+  prove every number: Number {
+    here.request_count(number) <= (old here).request_count(number)
+  }
 }
 
 fn receive(edit here: Side, edit peer: Side, now: MonotonicTime) {
@@ -404,17 +407,17 @@ fn receive(edit here: Side, edit peer: Side, now: MonotonicTime) {
   message = peer.wire.remove(0)
   prove (old peer).in_flight() == [message] + peer.in_flight()
   prove every number: Number {
-    (old peer).replies(number)
+    (old peer).replies_with(number)
       == if message.is_reply_to(number) {
-        [message] + peer.replies(number)
+        [message] + peer.replies_with(number)
       } else {
-        peer.replies(number)
+        peer.replies_with(number)
       }
   }
 
   prove every number: Number {
-    (old peer).requests(number)
-      == peer.requests(number) + Int(message is :request(about, _) and about == number)
+    (old peer).request_count(number)
+      == peer.request_count(number) + Int(is_request_with(message, number))
   }
 
   spec number = match message {
@@ -424,8 +427,8 @@ fn receive(edit here: Side, edit peer: Side, now: MonotonicTime) {
 
   prove is_accounted_for(here, old peer, number) and is_accounted_for(old peer, here, number)
   prove not here.end.is_connected or not here.end.is_violated_by(message)
-  prove (old peer).all_requests()
-    == if message is :request(_, _) { [message] + peer.all_requests() } else { peer.all_requests() }
+  prove (old peer).requests()
+    == if message is :request(_, _) { [message] + peer.requests() } else { peer.requests() }
   spec start = here.end.started_by(message, now)
   spec cancels = if here.end.is_connected { here.end.cancels_due(now) } else { [] }
   take_in(edit here.end, message, now)
@@ -443,19 +446,19 @@ fn receive(edit here: Side, edit peer: Side, now: MonotonicTime) {
   proof only_requests_count(old here, here, cancels, started)
   prove if start is some((_, given, _)) {
     given == number
-      and (old here).requests(number) == 0
+      and (old here).request_count(number) == 0
       and not peer.end.owes(number)
-      and peer.replies(number).size == 0
+      and peer.replies_with(number).size == 0
   }
 
   prove every other: Number { is_accounted_for(here, peer, other) }
   prove every other: Number { is_accounted_for(peer, here, other) }
   prove if start is not none {
-    every sent in (old here).in_flight() { not (sent is :request(about, _) and about == number) }
+    every sent in (old here).in_flight() { not is_request_with(sent, number) }
   }
 
   prove if start is not none {
-    every sent in (old here).all_requests() { not (sent is :request(about, _) and about == number) }
+    every sent in (old here).requests() { not is_request_with(sent, number) }
   }
 
   prove if start is not none {
@@ -547,7 +550,7 @@ fn take_in(edit end: End, message: Sent, now: MonotonicTime) {
   claim end.job_count()
     == (old end).job_count() + Int(end.is_connected and message is :request(_, _))
   claim every number: Number {
-    if end.is_connected and message is :request(about, _) and about == number {
+    if end.is_connected and is_request_with(message, number) {
       end.job_on(number)?.serial == (old end).job_count()
     } else {
       end.job_on(number) == (old end).job_on(number)
@@ -558,15 +561,4 @@ fn take_in(edit end: End, message: Sent, now: MonotonicTime) {
   claim end.call_count() == (old end).call_count()
 
   end.receive(message, now)
-}
-
-// All that's on its way from this side, oldest first.
-spec fn Side.in_flight(self) -> [Sent] { @wire + @end.unsent() }
-
-spec fn Side.requests(self, number: Number) -> Int {
-  @in_flight().count(message => message is :request(about, _) and about == number)
-}
-
-spec fn Side.replies(self, number: Number) -> [Sent] {
-  @in_flight().filter(message => message.is_reply_to(number))
 }

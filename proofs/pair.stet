@@ -11,47 +11,16 @@ spec fn are_in_step(one: Side, other: Side) -> Bool {
 // A held number is in one place: in a request, with a job, or in a last reply. Reports of progress
 // can only be ahead of the last two. A disconnect may leave it in none of them.
 spec fn is_accounted_for(caller: Side, callee: Side, number: Number) -> Bool {
-  replies = callee.replies(number)
+  replies = callee.replies_with(number)
   is_finished = replies.size > 0 and replies[replies.size - 1].is_last_reply_to(number)
-  places = caller.requests(number) + Int(callee.end.owes(number)) + Int(is_finished)
+  places = caller.request_count(number) + Int(callee.end.owes(number)) + Int(is_finished)
   holds = caller.end.holds(number)
 
   places <= Int(holds)
-    and (replies.size == 0 or (holds and caller.requests(number) == 0))
+    and (replies.size == 0 or (holds and caller.request_count(number) == 0))
     and (if caller.end.is_connected and callee.end.is_connected { places == Int(holds) })
     and (every i in 0..replies.size - 1 { not replies[i].is_last_reply_to(number) })
     and (not holds or caller.end.range().has(number))
-}
-
-// A step may send some cancels, and then at most one request.
-spec fn has_sent(before: Side, after: Side, cancels: [Sent], started: [Sent]) -> Bool {
-  after.in_flight() == before.in_flight() + cancels + started
-    and (every message in cancels { message is :cancel(_) })
-    and (started is [] | [:request(_, _)])
-}
-
-proof fn only_requests_count(before: Side, after: Side, cancels: [Sent], started: [Sent]) {
-  require has_sent(before, after, cancels, started)
-
-  claim after.all_requests() == before.all_requests() + started
-  claim every number: Number {
-    after.requests(number) == before.requests(number) + Int(is_request_for(started, number))
-      and after.replies(number) == before.replies(number)
-  }
-
-  prove every number: Number {
-    cancels.filter(message => message.is_reply_to(number)).size == 0
-  }
-
-  prove every number: Number {
-    started.filter(message => message.is_reply_to(number)).size == 0
-  }
-
-  prove every number: Number { after.replies(number) == before.replies(number) }
-}
-
-spec fn is_request_for(started: [Sent], number: Number) -> Bool {
-  started is [:request(about, _)] and about == number
 }
 
 // The two ends agree on which call each message and each job is for.
@@ -81,7 +50,7 @@ spec fn keeps_record(side: Side) -> Bool {
 
 // The requests on their way are those of the calls that were sent and have no job yet, in order.
 spec fn requests_match(caller: Side, callee: Side) -> Bool {
-  requests = caller.all_requests()
+  requests = caller.requests()
   sent = caller.end.sent_calls()
   first = callee.end.job_count()
 
@@ -122,9 +91,8 @@ spec fn replies_match(caller: Side, callee: Side) -> Bool {
 spec fn cancels_match(caller: Side, callee: Side) -> Bool {
   every at, message in caller.in_flight() {
     if message is :cancel(number) and caller.end.call_on(number) is not none {
-      not callee.end.owes(number) and every earlier in 0..at {
-        not (caller.in_flight()[earlier] is :request(about, _) and about == number)
-      }
+      not callee.end.owes(number)
+        and every earlier in 0..at { not is_request_with(caller.in_flight()[earlier], number) }
     }
   }
 }
@@ -138,17 +106,16 @@ proof fn cancels_still_match(
   cancels: [Sent],
   started: [Sent],
 ) {
-  require cancels_match(before, peer), has_sent(before, after, cancels, started)
+  require cancels_match(before, peer), adds_to_flight(before, after, cancels, started)
   require every message in cancels {
     message is :cancel(number)
-      and (is_request_for(started, number) or after.end.call_on(number) is none)
+      and (starts_with_number(started, number) or after.end.call_on(number) is none)
   }
 
   require every number: Number {
-    if is_request_for(started, number) {
-      not peer.end.owes(number) and every message in before.in_flight() {
-        not (message is :request(about, _) and about == number)
-      }
+    if starts_with_number(started, number) {
+      not peer.end.owes(number)
+        and every message in before.in_flight() { not is_request_with(message, number) }
     } else {
       before.end.call_on(number) is not none or after.end.call_on(number) is none
     }
@@ -207,27 +174,4 @@ proof fn endings_are_true(
   }
 
   claim every event in before.end.endings_at(now, outcome) { is_true(event, after, peer) }
-}
-
-spec fn Side.all_requests(self) -> [Sent] {
-  @in_flight().filter(message => message is :request(_, _))
-}
-
-spec fn message_for(number: Number, given: Reply) -> Sent {
-  match given {
-    :progress(progress) => :progress(number, progress)
-    :answer(answer) => :answer(number, answer)
-    :failure(failure) => :failure(number, failure)
-    :stopped => :stopped(number)
-  }
-}
-
-spec fn reply_in(message: Sent) -> (Number, Reply)? {
-  match message {
-    :request(_, _) | :cancel(_) => none
-    :progress(number, progress) => (number, :progress(progress))
-    :answer(number, answer) => (number, :answer(answer))
-    :failure(number, failure) => (number, :failure(failure))
-    :stopped(number) => (number, :stopped)
-  }
 }
