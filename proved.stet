@@ -2,8 +2,9 @@
 // endpoints and lets them do anything, in any order and at any times. Either may disconnect, and
 // the other isn't told.
 //
-// The claims on `run` are the results, and proofs/pair.stet says why they hold. The two functions
-// after it are about a call or a job that's taken to some other endpoint.
+// The claims on `run` are the results. The two functions after it are about a call or a job that's
+// taken to some other endpoint. The rest show that each action keeps the invariants, which are in
+// proofs/pair.stet. proofs/in_flight.stet has the helpers on messages that are on their way.
 part proofs/in_flight, proofs/pair
 
 import uuid { Uuid }
@@ -396,6 +397,7 @@ fn disconnect(edit here: Side, peer: Side) {
   }
 }
 
+// Delivers the oldest message on the peer's wire. This is the only action that changes both sides.
 fn receive(edit here: Side, edit peer: Side, now: MonotonicTime) {
   proved require are_in_step(here, peer) and agree(here, peer)
 
@@ -405,6 +407,8 @@ fn receive(edit here: Side, edit peer: Side, now: MonotonicTime) {
 
   if peer.wire.is_empty() { return }
   message = peer.wire.remove(0)
+
+  // This message is no longer in flight, and the peer's others still are.
   prove (old peer).in_flight() == [message] + peer.in_flight()
   prove every number: Number {
     (old peer).replies_with(number)
@@ -420,6 +424,10 @@ fn receive(edit here: Side, edit peer: Side, now: MonotonicTime) {
       == peer.request_count(number) + Int(is_request_with(message, number))
   }
 
+  prove (old peer).requests()
+    == if message is :request(_, _) { [message] + peer.requests() } else { peer.requests() }
+
+  // The ends agreed on where its number was, so it's no violation.
   spec number = match message {
     :request(n, _) | :cancel(n) | :progress(n, _) | :answer(n, _) | :failure(n, _) | :stopped(n) =>
       n
@@ -427,8 +435,9 @@ fn receive(edit here: Side, edit peer: Side, now: MonotonicTime) {
 
   prove is_accounted_for(here, old peer, number) and is_accounted_for(old peer, here, number)
   prove not here.end.is_connected or not here.end.is_violated_by(message)
-  prove (old peer).requests()
-    == if message is :request(_, _) { [message] + peer.requests() } else { peer.requests() }
+
+  // Taking it in sends a cancel for each numbered call that's due, and then the request of any
+  // queued call that starts. This side's other messages in flight are as they were.
   spec start = here.end.started_by(message, now)
   spec cancels = if here.end.is_connected { here.end.cancels_due(now) } else { [] }
   take_in(edit here.end, message, now)
@@ -444,6 +453,9 @@ fn receive(edit here: Side, edit peer: Side, now: MonotonicTime) {
   }
 
   proof only_requests_count(old here, here, cancels, started)
+
+  // A call only starts with the number that this message freed. No request, job or other reply had
+  // that number, so each number is still in one place.
   prove if start is some((_, given, _)) {
     given == number
       and (old here).request_count(number) == 0
@@ -453,6 +465,9 @@ fn receive(edit here: Side, edit peer: Side, now: MonotonicTime) {
 
   prove every other: Number { is_accounted_for(here, peer, other) }
   prove every other: Number { is_accounted_for(peer, here, other) }
+
+  // So no older message can be taken for the new call's, and each request, job and reply is still
+  // for the right call.
   prove if start is not none {
     every sent in (old here).in_flight() { not is_request_with(sent, number) }
   }
@@ -472,6 +487,9 @@ fn receive(edit here: Side, edit peer: Side, now: MonotonicTime) {
   prove jobs_match(peer, here)
   prove replies_match(here, peer)
   prove replies_match(peer, here)
+
+  // No cancel can reach a later call. This side's new ones are ahead of its new request, and the
+  // peer's have each just moved up one place.
   proof cancels_still_match(old here, here, old peer, cancels, started)
   prove cancels_match(here, peer)
   prove every at in 0..peer.in_flight().size {
@@ -480,6 +498,8 @@ fn receive(edit here: Side, edit peer: Side, now: MonotonicTime) {
 
   prove (old peer).in_flight()[0] == message
   prove cancels_match(peer, here)
+
+  // The earlier events are still true. So are the timeouts, and the message's own event.
   proof stays_true(old here, here, old peer)
   proof endings_are_true(old here, here, peer, now, :timed_out)
   prove is_told_truth(peer, here)
