@@ -16,12 +16,12 @@ Rules 2 and 6 only hold across connections if their Endpoints have different ids
 
 ## Other rules
 - The package needs no grant.
-- A number that the peer never confirms is held until the connection ends. So a peer that hangs can use up every number, and giving up on it is left to the user.
 - The deadline wins a tie with a reply, even if nothing had timed the call out yet.
 - A call that's refused has no outcome, and sends nothing. Its request isn't handed back.
 - A cancel for a number with no job is ignored, even if the number is out of range. So is a second cancel for the same job.
 - An idle timeout or a total of zero or less is accepted. The request is sent, and the call times out at the next `advance` or `receive`. If the call is queued, an idle timeout like that only counts once it starts, and a total like that ends it in the queue.
 - Each step goes by the time that it's given, even one that's earlier than the last. So a reply that's given with a time before a queued call's deadline can start it, even if its queue timeout is zero (rule 4). But progress with an earlier time never brings a deadline closer.
+- When a queued call starts, its request is that step's last message, and `:started` is its last event. A call that was never queued has no such event.
 - Only `advance` and `receive` time calls out. An overdue call that nothing has timed out yet can still end as canceled or disconnected, and keeps its place in the queue.
 - A request counts as sent once its call has a number. So if the call is canceled or times out before its request is taken, the request still comes out, and then the cancel.
 - On a disconnect, calls end in the order of their deadlines, queued or not, and then oldest first. Then the jobs that were still wanted are reported as unwanted, oldest first.
