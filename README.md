@@ -58,7 +58,7 @@ fn main() {
 }
 ```
 
-With a real connection, wait for a message or for `next_deadline()`, whichever comes first, and call `receive` or `advance`. Then take all the events and all the messages, since they pile up until you do. demo/main.stet has calls in both directions, sends them as JSON, and shows every outcome and the queue.
+With a real connection, wait for a message or for `next_deadline()`, whichever comes first, and call `receive` or `advance`. Then take all the events and all the messages, since they pile up until you do. demo/main.stet has calls in both directions, sends them as JSON, and shows every outcome and the queue. The top of awaiting.stet says where to find each method and its exact claims.
 
 ### Making calls
 `call` returns a `Call`, which can be a Map's key. It fails if the connection has ended, or if every number is held and the queue is full, and `can_call()` tells you that first. Each call gets one `:ended` event, which says that it was answered, failed, was canceled, timed out or was disconnected. Until then, `is_waiting(call)` is true, and `number_of(call)` gives its number if it has one.
@@ -159,7 +159,7 @@ These hold of one Endpoint, whatever you and the peer do. A message counts as *s
 - While you're connected, `receive` fails for exactly the violations above. A call or a job that's over, or is from an Endpoint with another id, can't be used to change anything.
 - No method panics, unless a counter of calls or jobs reaches 2^56, or 2^48 calls are waiting. Running out of memory isn't covered.
 
-These hold of two Endpoints, however late their messages arrive, and even if either disconnects.
+These hold of two Endpoints, however late their messages arrive, and even if either disconnects. The claims are in proved.stet.
 - You never get another call's answer, failure or report, and each job has its own call's request. The peer never gets a job for a request that was handed back.
 - A late cancel never reaches the next job with its number, and neither end ever reports a violation.
 - A number is held while a reply with it could still arrive. Until one end disconnects, it's held for no longer than that, so none leaks.
